@@ -1,0 +1,140 @@
+// The rules of the game. Only this module can change a Game, so the player and the computer traders
+// are held to the same rules.
+import ./cards { Deal, Fruit, Lot, Variety, lot_count, lots_per_boat, stage_at }
+
+pub const seat_count = 4
+pub const starting_coins = 30
+
+// A lot opens at this many coins for each basket, and each step takes one coin off each basket.
+pub const opening_rate = 7
+
+pub type Seat = Int where 0 <= it < seat_count
+pub type Rate = Int where 0 <= it <= opening_rate
+
+// A basket is in one place at a time. A lot that nobody wanted stays `in_lot` for good.
+pub type Place = in_lot(Size) | in_store(Seat)
+
+// A basket has no age of its own. It only has the step of the game's clock at which it was picked.
+pub data Basket { variety: Variety, picked_at: Int, place: Place }
+
+pub data Trader { coins: Int = starting_coins, last_bought_at: Int = 0 }
+
+pub type Game {
+  dealt: Deal,
+  pub readonly clock: Size = 0,
+  // The lot that's for sale, which is `lot_count` once the last one has gone.
+  pub readonly lot: Size = 0,
+  pub readonly rate: Rate = opening_rate,
+  // Every basket that has been unloaded. Its position here is its id.
+  pub readonly baskets: List<Basket>,
+  pub readonly traders: [Trader; seat_count],
+}
+  claim @lot <= lot_count
+  // Nobody is ever in debt.
+  claim every trader in @traders { trader.coins >= 0 }
+
+pub fn Game.new(dealt: Deal) -> Game {
+  Game { dealt, baskets: unload(dealt, 0, 0), traders: [Trader {}; seat_count] }
+}
+
+// The baskets of the boat that begins with `first_lot`, as they land at this step of the clock.
+fn unload(dealt: Deal, first_lot: Size, clock: Size) -> List<Basket> {
+  var landed = List<Basket>()
+  for lot in first_lot..first_lot + lots_per_boat {
+    for fruit in dealt.lots[lot] {
+      landed.push(Basket {
+        variety: fruit.variety,
+        picked_at: clock - fruit.age,
+        place: :in_lot(lot),
+      })
+    }
+  }
+
+  landed
+}
+
+pub fn Game.is_over(self) -> Bool { @lot == lot_count }
+
+pub fn Game.age(self, id: Size) -> Int { @clock - @baskets[id].picked_at }
+
+pub fn Game.fruit(self, id: Size) -> Fruit {
+  Fruit { variety: @baskets[id].variety, age: @age(id) }
+}
+
+fn Game.ids_at(self, place: Place) -> List<Size> {
+  var ids = List<Size>()
+  for id, basket in @baskets {
+    if basket.place == place { ids.push(id) }
+  }
+
+  ids
+}
+
+// The fruit in a lot as it is now. It's empty until the lot's boat is in, and after it's sold.
+pub fn Game.fruit_in_lot(self, lot: Size) -> List<Fruit> {
+  @ids_at(:in_lot(lot)).map(id => @fruit(id))
+}
+
+// The ids of a trader's baskets, apart from those that have rotted.
+pub fn Game.store(self, seat: Seat) -> List<Size> {
+  @ids_at(:in_store(seat)).filter(id => stage_at(@age(id)) != :rotten)
+}
+
+pub fn Game.price_at(self, rate: Rate) -> Size {
+  require not @is_over()
+
+  rate * @dealt.lots[@lot].size
+}
+
+pub fn Game.price(self) -> Size { @price_at(@rate) }
+
+pub fn Game.can_afford(self, seat: Seat) -> Bool { @price() <= @traders[seat].coins }
+
+// The seats in the order that a tie between bids is settled.
+pub fn Game.queue(self) -> List<Seat> {
+  seats: List<Seat> = [0, 1, 2, 3]
+  seats.sorted_by(seat => @traders[seat].last_bought_at)
+}
+
+pub type Outcome = price_fell | sold(buyer: Seat, price: Size) | unsold
+pub type BidRefusal = auction_over | too_few_coins
+
+// Plays one call of the price, in which the traders in `bidders` bid and the others pass.
+pub fn Game.call(edit self, bidders: [Seat]) -> Outcome {
+  if @is_over() { fail BidRefusal.auction_over }
+  if not bidders.all(seat => @can_afford(seat)) { fail BidRefusal.too_few_coins }
+
+  @clock += 1
+  if bidders.min_by(seat => (@traders[seat].last_bought_at, seat)) is some(buyer) {
+    price = @price()
+    @sell_to(buyer)
+    @move_to_next_lot()
+    return :sold(buyer, price)
+  }
+
+  if @rate == 0 {
+    @move_to_next_lot()
+    return :unsold
+  }
+
+  @rate -= 1
+  :price_fell
+}
+
+fn Game.sell_to(edit self, buyer: Seat) {
+  proved require not @is_over() and @can_afford(buyer)
+
+  @traders[buyer].coins -= @price()
+  @traders[buyer].last_bought_at = @clock
+  for edit basket in @baskets {
+    if basket.place == :in_lot(@lot) { basket.place = :in_store(buyer) }
+  }
+}
+
+fn Game.move_to_next_lot(edit self) {
+  proved require not @is_over()
+
+  @lot += 1
+  @rate = opening_rate
+  if not @is_over() and @lot % lots_per_boat == 0 { @baskets.append(unload(@dealt, @lot, @clock)) }
+}
