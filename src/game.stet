@@ -1,23 +1,31 @@
 // The rules of the game. Only this module can change a Game, so the player and the computer traders
 // are held to the same rules.
-import ./cards { Deal, Fruit, Lot, Variety, lot_count, lots_per_boat, stage_at }
+import arrays
+import ./cards { Deal, Fruit, OrderCard, Variety, lot_count, lots_per_boat, stage_at }
 
 pub const seat_count = 4
+pub const hand_size = 3
 pub const starting_coins = 30
 
 // A lot opens at this many coins for each basket, and each step takes one coin off each basket.
 pub const opening_rate = 7
 
 pub type Seat = Int where 0 <= it < seat_count
+pub type Slot = Int where 0 <= it < hand_size
 pub type Rate = Int where 0 <= it <= opening_rate
 
+pub const seats: [Seat; seat_count] = [0, 1, 2, 3]
+
 // A basket is in one place at a time. A lot that nobody wanted stays `in_lot` for good.
-pub type Place = in_lot(Size) | in_store(Seat)
+pub type Place = in_lot(Size) | in_store(Seat) | in_order(Size)
 
 // A basket has no age of its own. It only has the step of the game's clock at which it was picked.
 pub data Basket { variety: Variety, picked_at: Int, place: Place }
 
-pub data Trader { coins: Int = starting_coins, last_bought_at: Int = 0 }
+pub data Order { card: OrderCard, filled: Size = 0 }
+
+// `hand` has the ids of the trader's open orders.
+pub data Trader { hand: [Size; hand_size], coins: Int = starting_coins, last_bought_at: Int = 0 }
 
 pub type Game {
   dealt: Deal,
@@ -27,6 +35,8 @@ pub type Game {
   pub readonly rate: Rate = opening_rate,
   // Every basket that has been unloaded. Its position here is its id.
   pub readonly baskets: List<Basket>,
+  // Every order that has been drawn. Its position here is its id.
+  pub readonly orders: List<Order>,
   pub readonly traders: [Trader; seat_count],
 }
   claim @lot <= lot_count
@@ -34,7 +44,17 @@ pub type Game {
   claim every trader in @traders { trader.coins >= 0 }
 
 pub fn Game.new(dealt: Deal) -> Game {
-  Game { dealt, baskets: unload(dealt, 0, 0), traders: [Trader {}; seat_count] }
+  Game {
+    dealt,
+    baskets: unload(dealt, 0, 0),
+    orders: List.filled_by(seat_count * hand_size, id => draw_order(dealt, id)),
+    traders: arrays.map(seats, seat => Trader { hand: [seat, seat + 4, seat + 8] }),
+  }
+}
+
+// The deck is turned over and used again when it runs out.
+fn draw_order(dealt: Deal, id: Size) -> Order {
+  Order { card: dealt.orders[id % dealt.orders.size] }
 }
 
 // The baskets of the boat that begins with `first_lot`, as they land at this step of the clock.
@@ -91,10 +111,7 @@ pub fn Game.price(self) -> Size { @price_at(@rate) }
 pub fn Game.can_afford(self, seat: Seat) -> Bool { @price() <= @traders[seat].coins }
 
 // The seats in the order that a tie between bids is settled.
-pub fn Game.queue(self) -> List<Seat> {
-  seats: List<Seat> = [0, 1, 2, 3]
-  seats.sorted_by(seat => @traders[seat].last_bought_at)
-}
+pub fn Game.queue(self) -> List<Seat> { seats.sorted_by(seat => @traders[seat].last_bought_at) }
 
 pub type Outcome = price_fell | sold(buyer: Seat, price: Size) | unsold
 pub type BidRefusal = auction_over | too_few_coins
@@ -137,4 +154,38 @@ fn Game.move_to_next_lot(edit self) {
   @lot += 1
   @rate = opening_rate
   if not @is_over() and @lot % lots_per_boat == 0 { @baskets.append(unload(@dealt, @lot, @clock)) }
+}
+
+pub fn Game.hand(self, seat: Seat) -> [Order; hand_size] {
+  arrays.map(@traders[seat].hand, id => @orders[id])
+}
+
+pub type PlacingRefusal = not_in_store | not_wanted
+
+// Places a basket with one of its owner's orders, and returns what that earned. An order that's
+// complete is replaced from the deck. Placing takes no time, and is still open after the last lot.
+pub fn Game.place(edit self, seat: Seat, id: Size, slot: Slot) -> Size {
+  if id >= @baskets.size or @baskets[id].place != :in_store(seat) {
+    fail PlacingRefusal.not_in_store
+  }
+
+  order_id = @traders[seat].hand[slot]
+  order = @orders[order_id]
+  if not order.card.accepts(@baskets[id].variety, @age(id)) { fail PlacingRefusal.not_wanted }
+
+  payment = order.card.payment(order.filled)
+  @baskets[id].place = :in_order(order_id)
+  @orders[order_id].filled += 1
+  @traders[seat].coins += payment
+  if order.filled + 1 == order.card.baskets {
+    @traders[seat].hand[slot] = @orders.size
+    @orders.push(draw_order(@dealt, @orders.size))
+  }
+
+  payment
+}
+
+// The traders who have the most coins. Once the game is over, they're its winners.
+pub fn Game.richest(self) -> List<Seat> {
+  seats.filter(seat => @traders.all(other => other.coins <= @traders[seat].coins))
 }

@@ -1,4 +1,4 @@
-import ./fixtures { dodo, game_of, ngowe, pass }
+import ./fixtures { dodo, game_of, green_pair, ngowe, pass, ripe_dodo, soft_single }
 
 test "when everyone passes, the price falls a step and the fruit ripens a step" {
   var game = game_of([dodo(2), ngowe(9)])
@@ -78,4 +78,45 @@ test "there's no bidding after the last boat" {
   pass(edit game, 1)
   expect game.is_over()
   expect game.call([]) fails :auction_over
+}
+
+test "each basket is paid for, and the last brings the bonus and a new order" {
+  var game = game_of([dodo(0), ngowe(0)])
+  _ = game.call([0])
+  expect game.hand(0).map(order => order.card) == [green_pair, ripe_dodo, soft_single]
+  expect game.place(0, 0, 0) == 8 and game.hand(0)[0].filled == 1
+  expect game.place(0, 1, 0) == 11 and game.hand(0)[0].filled == 0
+  expect game.traders[0].coins == 30 - 14 + 19 and game.store(0).is_empty()
+}
+
+test "a basket can't be placed twice" {
+  var game = game_of([dodo(0)], [green_pair])
+  _ = game.call([0])
+  _ = game.place(0, 0, 0)
+  expect game.place(0, 0, each(0, 1)) fails :not_in_store
+}
+
+test "a basket that's another trader's, unsold or still at sea can't be placed" {
+  var game = game_of([dodo(0)], [green_pair])
+  _ = game.call([1])
+  expect game.place(0, each(0, 1, 99), 0) fails :not_in_store
+}
+
+test "a green basket can be kept until it's ripe" {
+  var game = game_of([dodo(5), ngowe(5)])
+  _ = game.call([0])
+  expect game.place(0, 0, 1) fails :not_wanted
+  pass(edit game, 1)
+  expect game.place(0, 1, each(0, 1, 2)) fails :not_wanted
+  expect game.place(0, 0, 1) == 8
+}
+
+test "the last lot can still be placed, and can decide the winner" {
+  var game = game_of([dodo(0)], [soft_single])
+  pass(edit game, 18 * 8)
+  _ = game.call([0])
+  pass(edit game, 8 + 5)
+  _ = game.call([3])
+  expect game.is_over() and game.richest() == [1, 2]
+  expect game.place(3, 20, 0) == 4 and game.richest() == [3]
 }
