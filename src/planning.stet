@@ -1,0 +1,86 @@
+// What fruit is worth to a trader: the most that their open orders will pay for it. The computer
+// traders bid by this, and the screen shows the player the same figures.
+import arrays
+import ./cards { Fruit, OrderCard, lot_count }
+import ./game { Game, Order, Seat, Slot, hand_size }
+
+// Fruit as it is now, and how many steps it will be until the trader has it.
+data Stock { fruit: Fruit, arrives_in: Size = 0 }
+
+// Place the basket at position `basket` with the order in `slot`, `wait` steps from now.
+pub data Move { basket: Size, slot: Slot, wait: Size }
+
+pub data Plan { coins: Int = 0, moves: List<Move> = [] }
+
+// Of two plans that pay the same, the quicker is better, since it frees coins and orders sooner.
+fn Plan.rank(self) -> (Int, Int) { (@coins, -@moves.sum(move => move.wait)) }
+
+fn wait_until_accepted(stock: Stock, card: OrderCard, steps_left: Size) -> Size? {
+  for wait in stock.arrives_in..=steps_left {
+    if card.accepts(stock.fruit.variety, stock.fruit.age + wait) { return wait }
+  }
+
+  none
+}
+
+// A bonus can make it right to give a basket to an order that pays less for it, so a greedy choice
+// won't do. This keeps the best plan for each way that the orders can be part filled.
+fn best_plan(stocks: [Stock], hand: [Order; hand_size], steps_left: Size) -> Plan {
+  var best = Map.of_pairs([(arrays.map(hand, order => order.filled), Plan {})])
+  for basket, stock in stocks {
+    without_basket = copy best
+    for slot in 0..hand_size {
+      card = hand[slot].card
+      wait = wait_until_accepted(stock, card, steps_left) else continue
+      for filled, plan in without_basket {
+        if filled[slot] == card.baskets { continue }
+        var now_filled = copy filled
+        now_filled[slot] += 1
+        longer = Plan {
+          coins: plan.coins + card.payment(filled[slot]),
+          moves: plan.moves + [Move { basket, slot, wait }],
+        }
+
+        if best.get(now_filled) is some(known) and known.rank() >= longer.rank() { continue }
+        best[now_filled] = longer
+      }
+    }
+  }
+
+  best.values().max_by(plan => plan.rank()) else panic("the empty plan is always there")
+}
+
+// Every lot takes at least a step, so a plan can count on this many, however the others bid.
+fn sure_steps_left(game: Game) -> Size { lot_count - game.lot }
+
+fn stock_in_store(game: Game, seat: Seat) -> List<Stock> {
+  game.store(seat).map(id => Stock { fruit: game.fruit(id) })
+}
+
+// The best use of what a trader holds. A move's `basket` is a position in `game.store(seat)`.
+pub fn plan_for_store(game: Game, seat: Seat) -> Plan {
+  best_plan(stock_in_store(game, seat), game.hand(seat), sure_steps_left(game))
+}
+
+// What the lot that's for sale would add to a trader's earnings, if they bought it after everyone
+// had passed this many more times. Its delivery takes one more step.
+pub fn lot_worth(game: Game, seat: Seat, passes: Size = 0) -> Int {
+  held = stock_in_store(game, seat)
+  bought = game.fruit_in_lot(game.lot).map(fruit => Stock { fruit, arrives_in: passes + 1 })
+  steps_left = passes + sure_steps_left(game)
+  hand = game.hand(seat)
+  best_plan(held + bought, hand, steps_left).coins - best_plan(held, hand, steps_left).coins
+}
+
+// Places each basket that the best plan would place now, and returns what they earned. It plans
+// again after each, since a completed order brings a new one.
+pub fn place_due_baskets(edit game: Game, seat: Seat) -> Int {
+  var earned = 0
+  while plan_for_store(game, seat).moves.first_where(move => move.wait == 0) is some(move) {
+    earned += game.place(seat, game.store(seat)[move.basket], move.slot) catch refusal {
+      panic("a planned move was refused: {refusal}")
+    }
+  }
+
+  earned
+}

@@ -1,0 +1,104 @@
+import ./cards { Customer, OrderSize, Variety }
+import ./fixtures { dodo, game_of, green_pair, ngowe, pass, ripe_dodo, soft_single }
+
+test "a lot is valued as it will be when delivered, and not as it is now" {
+  expect lot_worth(game_of([dodo(5)], [green_pair]), 0) == 8
+  expect lot_worth(game_of([dodo(6)], [green_pair]), 0) == 0
+}
+
+test "waiting for a lower price changes what the lot is worth" {
+  game = game_of([dodo(4), ngowe(4)])
+  expect [0, 1, 2, 7].map(passes => lot_worth(game, 0, passes)) == [19, 19, 12, 4]
+}
+
+test "an order that a held basket will fill doesn't count again" {
+  var game = game_of([dodo(0)], [ripe_dodo])
+  for _ in 0..2 { _ = game.call([0]) }
+  expect lot_worth(game, 0) == 8
+  _ = game.call([0])
+  expect lot_worth(game, 0) == 0 and lot_worth(game, 1) == 8
+}
+
+test "fruit that may not ripen before the game ends is worth nothing" {
+  var game = game_of([dodo(3)], [ripe_dodo])
+  pass(edit game, 18 * 8)
+  expect lot_worth(game, 0) == 0 and lot_worth(game, 0, passes: 1) == 8
+}
+
+test "a basket is kept back for an order that pays more" {
+  var game = game_of([dodo(4)], [green_pair, OrderCard { ..ripe_dodo, pay: 9 }, soft_single])
+  _ = game.call([0])
+  expect place_due_baskets(edit game, 0) == 0
+  expect plan_for_store(game, 0).moves == [Move { basket: 0, slot: 1, wait: 2 }]
+  pass(edit game, 2)
+  expect place_due_baskets(edit game, 0) == 9
+}
+
+test "a new order is filled at once from what's left" {
+  var game = game_of([dodo(7), dodo(7), dodo(7), dodo(7)], [ripe_dodo])
+  _ = game.call([0])
+  expect place_due_baskets(edit game, 0) == 32
+}
+
+type Small = Int where 0 <= it <= 18
+type FewBaskets = List<(Variety, Small, Bool)> where it.size <= 6
+
+data SampleOrder {
+  customer: Customer,
+  variety: Variety?,
+  missing: OrderSize,
+  pay: Small,
+  bonus: Small,
+}
+
+// A plain model, from the rules in README.md. It shares no code with the planner.
+fn could_fill(stock: Stock, order: SampleOrder, steps_left: Int) -> Bool {
+  (youngest, oldest) = match order.customer {
+    :exporter => (0, 6)
+    :stall => (7, 11)
+    :juicer => (12, 16)
+  }
+
+  if order.variety is some(variety) and variety != stock.fruit.variety { return false }
+  max(youngest, stock.fruit.age + stock.arrives_in) <= min(oldest, stock.fruit.age + steps_left)
+}
+
+// Tries every way to give each basket to one order or to none.
+fn most_coins(stocks: [Stock], orders: [SampleOrder; 3], steps_left: Int) -> Int {
+  stock = stocks.first() else return 0
+  var most = most_coins(stocks[1..], orders, steps_left)
+  for slot, order in orders {
+    if not could_fill(stock, order, steps_left) { continue }
+    var after = orders, coins = Int(order.pay)
+    if order.missing > 1 {
+      after[slot].missing -= 1
+    } else {
+      coins += order.bonus
+      after[slot] = SampleOrder { ..order, pay: 0, bonus: 0 }
+    }
+
+    most = max(most, coins + most_coins(stocks[1..], after, steps_left))
+  }
+
+  most
+}
+
+test "no way of sharing out the baskets beats the plan" (
+  baskets: FewBaskets,
+  orders: [SampleOrder; 3],
+  steps_left: Small,
+) {
+  stocks = baskets.map(((variety, age, is_late)) => Stock {
+    fruit: Fruit { variety, age },
+    arrives_in: if is_late { 2 } else { 0 },
+  })
+
+  hand = arrays.map(orders, order => {
+    SampleOrder { customer, variety, missing, pay, bonus } = order
+    Order { card: OrderCard { customer, variety, baskets: 3, pay, bonus }, filled: 3 - missing }
+  })
+
+  plan = best_plan(stocks, hand, steps_left)
+  expect plan.coins == most_coins(stocks, orders, steps_left)
+  expect Set.of(plan.moves.map(move => move.basket)).size == plan.moves.size
+}
