@@ -1,7 +1,7 @@
 // The cards: baskets of mangoes, the orders that they fill, and how a game's cards are dealt.
 import random
 
-pub const boat_count = 7
+pub const boat_count = 6
 pub const lots_per_boat = 3
 pub const lot_count = boat_count * lots_per_boat
 pub const max_lot_size = 4
@@ -15,15 +15,15 @@ pub table Variety | title: Str {
 // `from_age` is how many steps after it was picked a mango reaches the stage.
 pub table Stage | from_age: Int {
   green         | 0
-  ripe          | 7
-  soft          | 12
-  rotten        | 17
+  ripe          | 6
+  soft          | 10
+  rotten        | 14
 }
 
 pub fn stage_at(age: Int) -> Stage {
-  claim (result == :green) == (age < 7)
-  claim (result == :ripe) == (7 <= age < 12)
-  claim (result == :soft) == (12 <= age < 17)
+  claim (result == :green) == (age < 6)
+  claim (result == :ripe) == (6 <= age < 10)
+  claim (result == :soft) == (10 <= age < 14)
 
   if age < Stage.ripe.from_age { return :green }
   if age < Stage.soft.from_age { return :ripe }
@@ -75,12 +75,12 @@ pub fn deal(seed: Int) -> Deal {
 
 // The youngest and oldest fruit in each of a boat's lots. The later lots are greener, since they
 // have to wait their turn on the quay.
-const landing_ages = [(1, 12), (0, 8), (0, 5)]
+const landing_ages = [(0, 8), (0, 5), (0, 2)]
 
 fn random_lot(edit rng: random.Rng, position: Int) -> Lot {
   (youngest, oldest) = landing_ages[position]
   var lot = List<Fruit>()
-  for _ in 0..rng.between(2, max_lot_size) {
+  for _ in 0..rng.between(3, max_lot_size) {
     variety = Variety.all[rng.below(Variety.all.size)]
     lot.push(Fruit { variety, age: rng.between(youngest, oldest) })
   }
@@ -88,7 +88,8 @@ fn random_lot(edit rng: random.Rng, position: Int) -> Lot {
   lot.sorted_by(fruit => fruit.age)
 }
 
-// One card for each customer, size and choice of variety. A choosy customer pays more.
+// For each customer and size, two cards take any variety and one asks for each. A choosy customer
+// pays more.
 fn order_deck() -> List<OrderCard> {
   var deck = List<OrderCard>()
   for customer in Customer.all {
@@ -101,7 +102,7 @@ fn order_deck() -> List<OrderCard> {
         bonus: 3 * (baskets - 1),
       }
 
-      deck.push(card)
+      deck.extend([card, card])
       for variety in Variety.all { deck.push(OrderCard { ..card, variety, pay: card.pay + 2 }) }
     }
   }

@@ -25,7 +25,7 @@ test "fruit that's stored, for sale or waiting ages alike" {
 }
 
 test "rotten fruit leaves the store" {
-  var game = game_of([dodo(14)])
+  var game = game_of([dodo(11)])
   _ = game.call([0])
   pass(edit game, 1)
   expect game.store(0).size == 1
@@ -73,7 +73,7 @@ test "the next boat unloads when the quay is clear" {
 
 test "there's no bidding after the last boat" {
   var game = game_of([dodo(0)])
-  pass(edit game, 21 * 8 - 1)
+  pass(edit game, 18 * 8 - 1)
   expect not game.is_over()
   pass(edit game, 1)
   expect game.is_over()
@@ -103,7 +103,7 @@ test "a basket that's another trader's, unsold or still at sea can't be placed" 
 }
 
 test "a green basket can be kept until it's ripe" {
-  var game = game_of([dodo(5), ngowe(5)])
+  var game = game_of([dodo(4), ngowe(4)])
   _ = game.call([0])
   expect game.place(0, 0, 1) fails :not_wanted
   pass(edit game, 1)
@@ -112,11 +112,11 @@ test "a green basket can be kept until it's ripe" {
 }
 
 test "the last lot can still be placed, and can decide the winner" {
-  var game = game_of([dodo(0)], [soft_single])
-  pass(edit game, 18 * 8)
+  var game = game_of([dodo(0)], [OrderCard { ..soft_single, pay: 5 }])
+  pass(edit game, 15 * 8)
   _ = game.call([0])
-  pass(edit game, 8 + 5)
+  pass(edit game, 8 + 3)
   _ = game.call([3])
   expect game.is_over() and game.richest() == [1, 2]
-  expect game.place(3, 20, 0) == 4 and game.richest() == [3]
+  expect game.place(3, 17, 0) == 5 and game.richest() == [3]
 }

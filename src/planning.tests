@@ -2,12 +2,12 @@ import ./cards { Customer, OrderSize, Variety }
 import ./fixtures { dodo, game_of, green_pair, ngowe, pass, ripe_dodo, soft_single }
 
 test "a lot is valued as it will be when delivered, and not as it is now" {
-  expect lot_worth(game_of([dodo(5)], [green_pair]), 0) == 8
-  expect lot_worth(game_of([dodo(6)], [green_pair]), 0) == 0
+  expect lot_worth(game_of([dodo(4)], [green_pair]), 0) == 8
+  expect lot_worth(game_of([dodo(5)], [green_pair]), 0) == 0
 }
 
 test "waiting for a lower price changes what the lot is worth" {
-  game = game_of([dodo(4), ngowe(4)])
+  game = game_of([dodo(3), ngowe(3)])
   expect [0, 1, 2, 7].map(passes => lot_worth(game, 0, passes)) == [19, 19, 12, 4]
 }
 
@@ -20,13 +20,13 @@ test "an order that a held basket will fill doesn't count again" {
 }
 
 test "fruit that may not ripen before the game ends is worth nothing" {
-  var game = game_of([dodo(3)], [ripe_dodo])
-  pass(edit game, 18 * 8)
+  var game = game_of([dodo(2)], [ripe_dodo])
+  pass(edit game, 15 * 8)
   expect lot_worth(game, 0) == 0 and lot_worth(game, 0, passes: 1) == 8
 }
 
 test "a basket is kept back for an order that pays more" {
-  var game = game_of([dodo(4)], [green_pair, OrderCard { ..ripe_dodo, pay: 9 }, soft_single])
+  var game = game_of([dodo(3)], [green_pair, OrderCard { ..ripe_dodo, pay: 9 }, soft_single])
   _ = game.call([0])
   expect place_due_baskets(edit game, 0) == 0
   expect plan_for_store(game, 0).moves == [Move { basket: 0, slot: 1, wait: 2 }]
@@ -54,9 +54,9 @@ data SampleOrder {
 // A plain model, from the rules in README.md. It shares no code with the planner.
 fn could_fill(stock: Stock, order: SampleOrder, steps_left: Int) -> Bool {
   (youngest, oldest) = match order.customer {
-    :exporter => (0, 6)
-    :stall => (7, 11)
-    :juicer => (12, 16)
+    :exporter => (0, 5)
+    :stall => (6, 9)
+    :juicer => (10, 13)
   }
 
   if order.variety is some(variety) and variety != stock.fruit.variety { return false }
