@@ -1,0 +1,46 @@
+// The computer traders. They see only what's face up, and never the player's call.
+import ./game { Game, Seat, seats }
+import ./planning { lot_worth, place_due_baskets }
+
+// `margin` is the percentage of a lot's worth that the trader hopes to keep. One who watches the
+// table gives that up when somebody else looks ready to bid.
+pub table Rival | title: Str | seat: Seat | margin: Int | watches_table: Bool {
+  amina         | "Amina"    | 1          | 35          | false
+  baraka        | "Baraka"   | 2          | 50          | false
+  zawadi        | "Zawadi"   | 3          | 60          | true
+}
+
+// The margin at which a watcher expects the others to bid.
+const tempting_margin = 40
+
+fn leaves_margin(price: Int, worth: Int, margin: Int) -> Bool {
+  price < worth and price * 100 <= worth * (100 - margin)
+}
+
+fn is_tempted(game: Game, seat: Seat) -> Bool {
+  game.can_afford(seat) and leaves_margin(game.price(), lot_worth(game, seat), tempting_margin)
+}
+
+// Whether one more step of ripening would cost more than the lower price would save.
+fn loses_by_waiting(game: Game, seat: Seat, profit_now: Int) -> Bool {
+  game.rate == 0 or lot_worth(game, seat, passes: 1) - game.price_at(game.rate - 1) < profit_now
+}
+
+pub fn Rival.bids(self, game: Game) -> Bool {
+  price = game.price()
+  worth = lot_worth(game, @seat)
+  if not game.can_afford(@seat) or price >= worth { return false }
+
+  leaves_margin(price, worth, @margin)
+    or loses_by_waiting(game, @seat, worth - price)
+    or (@watches_table and seats.any(seat => seat != @seat and is_tempted(game, seat)))
+}
+
+pub fn bidders(game: Game) -> List<Seat> {
+  Rival.all.filter(rival => rival.bids(game)).map(rival => rival.seat)
+}
+
+// Call this after every step of the clock, so that no basket misses its order.
+pub fn place_baskets(edit game: Game) {
+  for rival in Rival.all { _ = place_due_baskets(edit game, rival.seat) }
+}

@@ -1,0 +1,82 @@
+import ./cards { OrderCard, deal }
+import ./fixtures { dodo, game_of, green_pair, pass, ripe_dodo, soft_single }
+import ./game { starting_coins }
+import ./planning { plan_for_store }
+
+fn first_price_bid(rival: Rival, take game: Game) -> Size? {
+  while game.lot == 0 {
+    if rival.bids(game) { return game.price() }
+    pass(edit game, 1)
+  }
+
+  none
+}
+
+test "Amina bids sooner than Baraka" {
+  game = game_of([dodo(0)], [ripe_dodo])
+  expect first_price_bid(:amina, game) == 5 and first_price_bid(:baraka, game) == 4
+}
+
+test "Zawadi waits for a bargain, unless somebody else wants the lot" {
+  other = OrderCard { ..ripe_dodo, variety: :ngowe }
+  expect first_price_bid(:zawadi, game_of([dodo(0)], [other, other, other, ripe_dodo])) == 3
+  expect first_price_bid(:zawadi, game_of([dodo(0)], [ripe_dodo, other, other, ripe_dodo])) == 4
+}
+
+test "a rival bids at the last price at which the fruit would arrive green" {
+  expect first_price_bid(each(Rival.all), game_of([dodo(3)], [green_pair])) == 6
+}
+
+test "a rival doesn't take fruit that they have no order for, even free" {
+  expect first_price_bid(each(Rival.all), game_of([dodo(5)], [green_pair])) is none
+}
+
+test "a rival with too few coins passes, however good the lot" {
+  var game =
+    game_of([dodo(0), dodo(0), dodo(0)], [OrderCard { ..soft_single, baskets: 3, pay: 50 }])
+  _ = game.call([1])
+  expect game.traders[1].coins == 9 and lot_worth(game, 1) > 100
+  expect not Rival.amina.bids(game) and Rival.baraka.bids(game)
+}
+
+fn prospects(game: Game, seat: Seat) -> Int {
+  game.traders[seat].coins + plan_for_store(game, seat).coins
+}
+
+test "a rival collects all that they valued a lot at, however the player bids" (
+  seed: Int,
+  player_bids: List<Bool>,
+) {
+  var game = Game.new(deal(seed))
+  while not game.is_over() {
+    var calls = bidders(game), expected = seats.map(seat => prospects(game, seat))
+    if player_bids.get(game.clock) == true and game.can_afford(0) { calls.push(0) }
+    worths = seats.map(seat => lot_worth(game, seat))
+    if game.call(calls) is :sold(buyer, price) { expected[buyer] += worths[buyer] - price }
+    place_baskets(edit game)
+    for rival in Rival.all { expect prospects(game, rival.seat) >= expected[rival.seat] }
+  }
+
+  for rival in Rival.all { expect game.traders[rival.seat].coins >= starting_coins }
+}
+
+test "every rival wins some games, and so does a player who bids with care" {
+  var wins = [0; 4]
+  for seed in 0..60 {
+    var game = Game.new(deal(seed))
+    while not game.is_over() {
+      var calls = bidders(game)
+      if game.can_afford(0) and leaves_margin(game.price(), lot_worth(game, 0), 15) {
+        calls.push(0)
+      }
+
+      _ = game.call(calls)
+      _ = place_due_baskets(edit game, 0)
+      place_baskets(edit game)
+    }
+
+    for seat in game.richest() { wins[seat] += 1 }
+  }
+
+  expect wins.all(count => count >= 6)
+}
