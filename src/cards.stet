@@ -39,6 +39,8 @@ pub table Customer | title: Str | wants: Stage | base_pay: Int {
 // A basket as it comes off a boat.
 pub data Fruit { variety: Variety, age: Size }
 
+pub fn Fruit.after(self, steps: Size) -> Fruit { Fruit { ..self, age: @age + steps } }
+
 pub type Lot = List<Fruit> where 1 <= it.size <= max_lot_size
 
 pub type OrderSize = Int where 1 <= it <= 3

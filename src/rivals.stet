@@ -1,6 +1,6 @@
 // The computer traders. They see only what's face up, and never the player's call.
 import ./game { Game, Seat, seats }
-import ./planning { lot_worth, place_due_baskets }
+import ./planning { lot_worth }
 
 // `margin` is the percentage of a lot's worth that the trader hopes to keep. One who watches the
 // table gives that up when somebody else looks ready to bid.
@@ -38,9 +38,4 @@ pub fn Rival.bids(self, game: Game) -> Bool {
 
 pub fn bidders(game: Game) -> List<Seat> {
   Rival.all.filter(rival => rival.bids(game)).map(rival => rival.seat)
-}
-
-// Call this after every step of the clock, so that no basket misses its order.
-pub fn place_baskets(edit game: Game) {
-  for rival in Rival.all { _ = place_due_baskets(edit game, rival.seat) }
 }

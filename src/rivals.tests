@@ -1,7 +1,7 @@
 import ./cards { OrderCard, deal }
 import ./fixtures { dodo, game_of, green_pair, pass, ripe_dodo, soft_single }
 import ./game { starting_coins }
-import ./planning { plan_for_store }
+import ./planning { place_due_baskets, plan_for_store }
 
 fn first_price_bid(rival: Rival, take game: Game) -> Size? {
   while game.lot == 0 {
@@ -53,7 +53,7 @@ test "a rival collects all that they valued a lot at, however the player bids" (
     if player_bids.get(game.clock) == true and game.can_afford(0) { calls.push(0) }
     worths = seats.map(seat => lot_worth(game, seat))
     if game.call(calls) is :sold(buyer, price) { expected[buyer] += worths[buyer] - price }
-    place_baskets(edit game)
+    for seat in seats { _ = place_due_baskets(edit game, seat) }
     for rival in Rival.all { expect prospects(game, rival.seat) >= expected[rival.seat] }
   }
 
@@ -71,8 +71,7 @@ test "every rival wins some games, and so does a player who bids with care" {
       }
 
       _ = game.call(calls)
-      _ = place_due_baskets(edit game, 0)
-      place_baskets(edit game)
+      for seat in seats { _ = place_due_baskets(edit game, seat) }
     }
 
     for seat in game.richest() { wins[seat] += 1 }

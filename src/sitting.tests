@@ -1,0 +1,105 @@
+import ./cards { Lot, OrderCard, deal }
+import ./fixtures { dodo, game_of, green_pair, ngowe, ripe_dodo, soft_single }
+
+const unwanted = OrderCard { ..ripe_dodo, variety: :boribo }
+
+// The player holds an order of each kind, and the rivals want nothing that's for sale.
+fn alone_with(lot: Lot) -> Sitting {
+  hands = [green_pair, ripe_dodo, soft_single].flat_map(card => [card] + List.filled(3, unwanted))
+  Sitting.new(game_of(lot, hands))
+}
+
+test "a pass lowers the price" {
+  var sitting = alone_with([dodo(0)])
+  sitting.pass()
+  expect sitting.news == "Everyone passes. The price falls to 6, and the fruit ripens."
+}
+
+test "a second bid doesn't buy the next lot" {
+  var sitting = alone_with([dodo(0)])
+  sitting.bid()
+  sitting.bid()
+  sitting.pass()
+  expect sitting.phase
+    == :after_lot(Hammer { outcome: :sold(0, 7), bidders: [0], fruit: [dodo(1)] })
+  expect sitting.game.clock == 1
+  sitting.go_on()
+  expect sitting.phase == :bidding
+}
+
+test "a bid that the player can't cover costs no turn" {
+  var sitting = alone_with([dodo(0), dodo(0), dodo(0)])
+  sitting.bid()
+  sitting.go_on()
+  sitting.bid()
+  expect sitting.news == "You can't bid 21 with only 9." and sitting.game.clock == 1
+}
+
+test "a rival who buys a lot places it at once" {
+  var sitting = Sitting.new(game_of([dodo(4), dodo(4)], [green_pair]))
+  sitting.pass()
+  expect sitting.phase is :after_lot(hammer) and hammer.outcome == :sold(1, 14)
+  expect sitting.news == "Amina earns 19."
+}
+
+test "the player places the selected basket, or is told why not" {
+  var sitting = alone_with([ngowe(6), dodo(6)])
+  sitting.place_selected(0)
+  expect sitting.news == "You have no basket to place."
+  sitting.bid()
+  expect sitting.selected == 1
+  sitting.place_selected(0)
+  expect sitting.news == "That exporter only takes green mangoes."
+  sitting.place_selected(1)
+  expect sitting.news == "The stall pays you 8. That order is complete, and you draw another."
+  expect sitting.selected == 0 and sitting.game.store(player) == [0]
+}
+
+test "the player can place everything that's due" {
+  var sitting = alone_with([ngowe(0), ngowe(0), ngowe(6)])
+  sitting.bid()
+  sitting.place_all()
+  expect sitting.news == "You place 2 baskets and earn 19."
+  sitting.place_all()
+  expect sitting.news == "No basket is best placed now."
+}
+
+test "the player hears when their fruit rots" {
+  var sitting = alone_with([ngowe(12)])
+  sitting.bid()
+  sitting.go_on()
+  sitting.pass()
+  expect sitting.news.ends_with("1 of your baskets rotted.")
+}
+
+type Action = bid | pass | go_on | place(Size, Slot) | place_all
+
+test "whatever the player does, the game can be played to a result that then stands" (
+  seed: Int,
+  actions: List<Action>,
+) {
+  var sitting = Sitting.new(Game.new(deal(seed)))
+  for action in actions { act(edit sitting, action) }
+  for _ in 0..18 * 8 {
+    sitting.pass()
+    sitting.go_on()
+  }
+
+  expect sitting.phase == :finished
+  result = sitting.game
+  for action in actions { act(edit sitting, action) }
+  expect sitting.game == result
+}
+
+fn act(edit sitting: Sitting, action: Action) {
+  match action {
+    :bid => sitting.bid()
+    :pass => sitting.pass()
+    :go_on => sitting.go_on()
+    :place_all => sitting.place_all()
+    :place(position, slot) => {
+      sitting.select(position)
+      sitting.place_selected(slot)
+    }
+  }
+}
