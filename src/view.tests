@@ -40,3 +40,27 @@ test "prices that the player can't pay are marked" {
   app = app_with(game_of([dodo(9), dodo(9), dodo(9)], [green_pair]))
   expect screen_after(app, "b\r").contains("Profit short short short short -9")
 }
+
+const down = "\x1b[B"
+
+test "everyone's orders are face up" {
+  screen = screen_after(app_with(game_of([dodo(0)])), "")
+  expect screen.contains("queue for ties: You > Amina > Baraka > Zawadi")
+  expect screen.contains("Amina 30c 0 held ripe Dodo ○ soft any ○ green any ○○")
+  expect screen.contains("1 Exporter green any ○○ 8 +3")
+}
+
+test "each basket shows how long it keeps, and its best use" {
+  screen = screen_after(app_with(game_of([ngowe(0), dodo(6), ngowe(7), ngowe(6)])), "b")
+  expect screen.contains("▸Ngowe green 5 left order 1 now!")
+  expect screen.contains("Ngowe ripe 2 left order 3 in 2")
+  expect screen.contains("Ngowe ripe 3 left spare")
+}
+
+test "the arrows choose a basket, a digit places it, and a places the rest" {
+  app = app_with(game_of([ngowe(0), dodo(6), ngowe(0)]))
+  expect screen_after(app, "b2").contains("That stall only takes ripe Dodo.")
+  expect screen_after(app, "b{down}2").contains("The stall pays you 8.")
+  expect screen_after(app, "b1").contains("1 Exporter green any ●○")
+  expect screen_after(app, "b{down}2a").contains("You have 36 coins")
+}

@@ -1,0 +1,99 @@
+// The bottom of the screen: the rivals' orders, and the player's orders and baskets.
+import extra/term_ui as ui
+import extra/tui { Run }
+import ./cards { Fruit, OrderCard, Stage, stage_at }
+import ./game { Game, Order }
+import ./look { bold, chip, faint, good, line, run }
+import ./planning { Move, plan_for_store }
+import ./rivals { Rival }
+import ./sitting { Sitting, name_of, player }
+
+pub fn show(edit sitting: Sitting) {
+  rivals_panel(sitting.game)
+  ui.row(height: :fill, () => {
+    orders_panel(sitting.game)
+    store_panel(edit sitting)
+  })
+}
+
+fn variety_title(card: OrderCard) -> Str { card.variety?.title else "any" }
+
+// One mark for each basket that the order takes, which is solid once it's been placed.
+fn progress(order: Order) -> Text {
+  "●".repeat(order.filled) + "○".repeat(order.card.baskets - order.filled)
+}
+
+// As in "ripe Dodo ●○○".
+fn order_runs(order: Order) -> List<Run> {
+  [
+    chip(order.card.customer.wants),
+    run(" {variety_title(order.card).pad_end(6)} {progress(order).pad_end(3)}"),
+  ]
+}
+
+fn rivals_panel(game: Game) {
+  queue = game.queue().map(seat => name_of(seat)).join(" > ")
+  ui.panel(
+    "Rivals' orders · queue for ties: {queue}",
+    padding: (1, 0),
+    () => for rival in Rival.all {
+      coins = "{game.traders[rival.seat].coins}".pad_start(3)
+      held = "{game.store(rival.seat).size}".pad_start(2)
+      var row: List<Run> = [run(rival.title.pad_end(6), bold), run("{coins}c {held} held")]
+      for order in game.hand(rival.seat) { row += [run(" ")] + order_runs(order) }
+      line(row)
+    },
+  )
+}
+
+fn orders_panel(game: Game) {
+  ui.panel("Your orders", width: :fixed(41), padding: (1, 0), () => {
+    ui.label("each bonus", style: faint, align: :right)
+    for slot, order in game.hand(player) {
+      card = order.card
+      bonus = if card.bonus > 0 { "+{card.bonus}" } else { "" }
+      var row: List<Run> = [run("{slot + 1} ", bold), run(card.customer.title.pad_end(9))]
+      row += order_runs(order)
+      row.push(run("{card.pay}".pad_start(3) + bonus.pad_start(4)))
+      line(row)
+    }
+  })
+}
+
+fn store_panel(edit sitting: Sitting) {
+  held = sitting.game.store(player).map(id => sitting.game.fruit(id))
+  moves = plan_for_store(sitting.game, player).moves
+  ui.panel("Your baskets ({held.size})", width: :fill, () => {
+    if held.is_empty() {
+      return ui.label(" Buy a lot to fill your orders.", style: faint)
+    }
+
+    selected = ui.list("store", held.size, sitting.selected, position => {
+      move = moves.first_where(planned => planned.basket == position)
+      basket_row(held[position], move, is_selected: position == sitting.selected)
+    })
+
+    sitting.select(selected)
+  })
+}
+
+fn basket_row(fruit: Fruit, move: Move?, is_selected: Bool) {
+  marker = if is_selected { "▸" } else { " " }
+  line([
+    run("{marker}{fruit.variety.title}".pad_end(8)),
+    chip(stage_at(fruit.age)),
+    run(" {steps_in_stage(fruit.age)} left "),
+    advice(move),
+  ])
+}
+
+// How many more steps it takes for fruit of this age to reach its next stage.
+fn steps_in_stage(age: Int) -> Int {
+  next = Stage.all.first_where(stage => stage.from_age > age) else panic("stored fruit is rotten")
+  next.from_age - age
+}
+
+fn advice(move: Move?) -> Run {
+  Move { slot, wait, .. } = move else return run("spare", faint)
+  if wait == 0 { run("order {slot + 1} now!", good) } else { run("order {slot + 1} in {wait}") }
+}
