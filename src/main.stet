@@ -36,7 +36,7 @@ fn run_on_screen(edit app: App) -> ui.Ending {
 
 fn main() -> u8 {
   options = cli.read<Options>("mangoes") catch e { return cli.report(e) }
-  var app = App.new(options.deal else Random.below(random_deals))
+  var app = App.new(options.deal else u32(Random.below(random_deals)))
   ending = run_on_screen(edit app) catch e {
     return io.report(1, "mangoes: can't use the terminal: {e}")
   }

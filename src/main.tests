@@ -35,3 +35,17 @@ test "it says so if there's no terminal" {
   Terminal.attached = false
   expect main() == 1 and Log.lines.any(line => line.contains("can't use the terminal"))
 }
+
+test "--deal plays that deal, to its results" {
+  run_as_written()
+  Env.arguments = ["--deal", "42"]
+  Stdin.after(1s, "\r" + "        \r".repeat(18))
+  Stdin.after(2s, "q")
+  expect main() == 0 and Stdout.out.contains("--deal 42")
+}
+
+test "a deal that isn't a number in range is refused" {
+  run_as_written()
+  Env.arguments = ["--deal", each("mango", "-1", "4294967296")]
+  expect main() == 2
+}

@@ -83,7 +83,7 @@ fn hammer_panel(hammer: Hammer) {
     for fruit in hammer.fruit { line(fruit_runs(fruit)) }
     ui.spacer()
     if hammer.outcome is :sold(buyer, _) and hammer.bidders.size > 1 {
-      others = hammer.bidders.filter(seat => seat != buyer).map(seat => name_of(seat))
+      others = hammer.bidders.filter(seat => seat != buyer).sorted().map(seat => name_of(seat))
       ui.text("{look.listed(others)} bid too, but stood further back in the queue.")
     }
   })

@@ -3,28 +3,78 @@ import extra/term_ui as ui
 import ./cards { boat_count, deal, lots_per_boat }
 import ./game { Game, hand_size }
 import ./look { banner, bold, coins, faint, line, run }
+import ./pages
 import ./quay_view
 import ./sitting { Sitting, player }
 import ./traders_view
 
 const screen_columns = 80
+const screen_rows = 24
 const order_keys: [Char; hand_size] = ['1', '2', '3']
 
-pub type App { sitting: Sitting }
+pub type App {
+  deal_number: u32,
+  sitting: Sitting,
+  is_reading_rules: Bool = false,
+  is_confirming_quit: Bool = false,
+}
 
-pub fn App.new(seed: Int) -> App { App { sitting: Sitting.new(Game.new(deal(seed))) } }
+// The first game opens with the rules.
+pub fn App.new(deal_number: u32) -> App { App { ..new_game(deal_number), is_reading_rules: true } }
+
+fn new_game(deal_number: u32) -> App {
+  App { deal_number, sitting: Sitting.new(Game.new(deal(deal_number))) }
+}
 
 // This runs again after every key, so it changes the state only inside `if ui.is_pressed(…)`.
 pub fn show(edit app: App) {
-  ui.row(height: :fill, () => {
-    ui.spacer()
-    ui.column(width: :fixed(screen_columns), () => {
-      title_bar(app.sitting)
-      if app.sitting.phase is not :finished { table_screen(edit app.sitting) }
-      if ui.is_pressed(:char('q')) { ui.quit() }
-    })
+  ui.with_size((columns, rows) => {
+    if columns < screen_columns or rows < screen_rows {
+      ui.text("Make the window at least {screen_columns} by {screen_rows} to play, or press q.")
+    } else {
+      ui.row(height: :fill, () => {
+        ui.spacer()
+        ui.column(width: :fixed(screen_columns), () => page(edit app))
+        ui.spacer()
+      })
+    }
+  })
 
-    ui.spacer()
+  if ui.is_pressed(:char('q')) {
+    if app.has_game_to_lose() { app.is_confirming_quit = true } else { ui.quit() }
+  }
+
+  if app.is_confirming_quit { quit_dialog(edit app) }
+}
+
+fn App.has_game_to_lose(self) -> Bool {
+  @sitting.game.clock > 0 and @sitting.phase is not :finished
+}
+
+fn page(edit app: App) {
+  title_bar(app.sitting)
+  if app.is_reading_rules {
+    pages.rules()
+    key_bar([("enter", "play"), ("q", "quit")])
+    if ui.is_pressed(:enter) or ui.is_pressed(:escape) or ui.is_pressed(:char('?')) {
+      app.is_reading_rules = false
+    }
+  } else if app.sitting.phase is :finished {
+    pages.results(app.sitting.game, app.deal_number)
+    key_bar([("n", "new game"), ("q", "quit")])
+    if ui.is_pressed(:char('n')) { app = new_game(app.deal_number +% 1) }
+  } else {
+    table_screen(edit app.sitting)
+    if ui.is_pressed(:char('?')) { app.is_reading_rules = true }
+  }
+}
+
+fn quit_dialog(edit app: App) {
+  ui.dialog("quit", "Leave the quay?", () => {
+    ui.label(" This game won't be saved.")
+    key_bar([("y", "quit"), ("n", "keep playing")])
+    if ui.is_pressed(:char('y')) { ui.quit() }
+    if ui.is_pressed(:char('n')) or ui.is_pressed(:escape) { app.is_confirming_quit = false }
   })
 }
 
@@ -53,7 +103,7 @@ fn table_screen(edit sitting: Sitting) {
   }
 
   if ui.is_pressed(:char('a')) { sitting.place_all() }
-  key_bar(turn_keys(sitting) + placing_keys(sitting) + [("q", "quit")])
+  key_bar(turn_keys(sitting) + placing_keys(sitting) + [("?", "rules"), ("q", "quit")])
 }
 
 fn turn_keys(sitting: Sitting) -> List<(Text, Text)> {

@@ -1,0 +1,77 @@
+// The two pages that take the place of the table: the rules and the results.
+import extra/term_ui as ui
+import extra/tui { Run, Style }
+import ./cards { Customer, Stage, boat_count }
+import ./game { Game, seats }
+import ./look { bold, chip, coins, faint, line, listed, run }
+import ./sitting { name_of, player }
+
+const quay_scene = [
+  `          |\.                          |\.               __ _.--._ __         `,
+  `          |  \.           v            |  \.               '-._||_.-'         `,
+  `          |____\      v                |____\                  ||             `,
+  `     \----+------7                \----+------7      (oo) (oo) ||  (oo)       `,
+  `~~~~~~\_________/~~~~~~~~~~~~~~~~~~\_________/~~~~[===========================`,
+]
+
+fn scene() {
+  for row in quay_scene { ui.label(" {row}", style: Style { color: :cyan }) }
+}
+
+pub fn rules() {
+  scene()
+  ui.column(height: :fill, gap: 1, padding: (2, 1), () => {
+    ui.text(
+      "Mombasa. {boat_count} boats are due with mangoes. Buy their lots, fill your orders, "
+        + "and be the richest of four traders after the last boat."
+    )
+    ui.text(
+      "At each price, everyone bids or passes. If all pass, the price falls a step, and all "
+        + "the fruit ripens a step, yours too. Carting a sold lot takes one more step. If several "
+        + "bid, it goes to whoever has waited longest since buying."
+    )
+    ui.column(() => for customer in Customer.all { customer_row(customer) })
+    ui.text(
+      "Place baskets before you go on, or keep them to ripen. An order pays for each, and a "
+        + "bonus for its last. A lot's worth is what it adds to your orders."
+    )
+  })
+}
+
+fn customer_row(customer: Customer) {
+  stage = customer.wants
+  next = Stage.all[Int(stage) + 1]
+  line([
+    run("    {customer.title}s take".pad_end(19), bold),
+    chip(stage),
+    run(" fruit, which turns {next.name} after {next.from_age - stage.from_age} steps."),
+  ])
+}
+
+const longest_bar = 40
+
+pub fn results(game: Game, deal_number: Int) {
+  scene()
+  ui.column(height: :fill, gap: 1, padding: (2, 1), () => {
+    ui.label("The last boat has sailed. {verdict(game)}", style: bold)
+    most = game.traders[game.richest()[0]].coins
+    for seat in seats.sorted_by(seat => -game.traders[seat].coins) {
+      purse = game.traders[seat].coins
+      bar = if most == 0 { "" } else { "█".repeat(purse * longest_bar / most) }
+      line([
+        run(name_of(seat).pad_end(8), bold),
+        run(bar, Style { color: if seat == player { :yellow } else { :cyan } }),
+        run(" {coins(purse)}"),
+      ])
+    }
+
+    ui.label("To play these cards again, run with --deal {deal_number}.", style: faint)
+  })
+}
+
+fn verdict(game: Game) -> Text {
+  winners = game.richest()
+  names = listed(winners.map(seat => name_of(seat)))
+  if winners.size > 1 { return "{names} share the win." }
+  if winners == [player] { "You win. Hongera!" } else { "{names} wins." }
+}
