@@ -42,6 +42,17 @@ pub type Game {
   claim @lot <= lot_count
   // Nobody is ever in debt.
   claim every trader in @traders { trader.coins >= 0 }
+  // No basket is lost, changes its variety or gets a clock of its own, and one that has been placed
+  // stays with that order.
+  claim every method { keeps_baskets((old self).baskets, @baskets) }
+
+spec fn keeps_baskets(before: [Basket], after: [Basket]) -> Bool {
+  before.size <= after.size and every id in 0..before.size {
+    after[id].variety == before[id].variety
+      and after[id].picked_at == before[id].picked_at
+      and (before[id].place is not :in_order(_) or after[id].place == before[id].place)
+  }
+}
 
 pub fn Game.new(dealt: Deal) -> Game {
   Game {
@@ -75,7 +86,11 @@ fn unload(dealt: Deal, first_lot: Size, clock: Size) -> List<Basket> {
 
 pub fn Game.is_over(self) -> Bool { @lot == lot_count }
 
-pub fn Game.age(self, id: Size) -> Int { @clock - @baskets[id].picked_at }
+pub fn Game.age(self, id: Size) -> Int {
+  claim result + @baskets[id].picked_at == @clock
+
+  @clock - @baskets[id].picked_at
+}
 
 pub fn Game.fruit(self, id: Size) -> Fruit {
   Fruit { variety: @baskets[id].variety, age: @age(id) }
@@ -118,6 +133,53 @@ pub type BidRefusal = auction_over | too_few_coins
 
 // Plays one call of the price, in which the traders in `bidders` bid and the others pass.
 pub fn Game.call(edit self, bidders: [Seat]) -> Outcome {
+  spec was = old self
+  spec asked = was.rate * was.dealt.lots[was.lot].size
+
+  // A call is refused just when it's too late, or somebody bids more than they hold.
+  claim succeeds
+    == (not was.is_over() and every seat in bidders { asked <= was.traders[seat].coins })
+  claim if fails { self == was }
+
+  // All the fruit ripens one step, wherever it is.
+  claim if succeeds { @clock == was.clock + 1 }
+
+  claim if succeeds and bidders.is_empty() {
+    @traders == was.traders
+      and (every id in 0..was.baskets.size { @baskets[id] == was.baskets[id] })
+      and if was.rate > 0 {
+        result == :price_fell and @lot == was.lot and @rate == was.rate - 1
+      } else {
+        result == :unsold and @lot == was.lot + 1 and @rate == opening_rate
+      }
+  }
+
+  // The lot goes to the bidder who has waited longest, who alone pays, and pays what was asked.
+  claim if succeeds and not bidders.is_empty() {
+    result is :sold(buyer, price)
+      and bidders.has(buyer)
+      and price == asked
+      and (every seat in bidders {
+        was.traders[buyer].last_bought_at <= was.traders[seat].last_bought_at
+      })
+      and @traders[buyer] == Trader {
+        hand: was.traders[buyer].hand,
+        coins: was.traders[buyer].coins - price,
+        last_bought_at: @clock,
+      }
+      and (every seat in 0..seat_count { seat == buyer or @traders[seat] == was.traders[seat] })
+      and (every id in 0..was.baskets.size {
+        @baskets[id].place
+          == if was.baskets[id].place == :in_lot(was.lot) {
+            :in_store(buyer)
+          } else {
+            was.baskets[id].place
+          }
+      })
+      and @lot == was.lot + 1
+      and @rate == opening_rate
+  }
+
   if @is_over() { fail BidRefusal.auction_over }
   if not bidders.all(seat => @can_afford(seat)) { fail BidRefusal.too_few_coins }
 
@@ -187,5 +249,10 @@ pub fn Game.place(edit self, seat: Seat, id: Size, slot: Slot) -> Size {
 
 // The traders who have the most coins. Once the game is over, they're its winners.
 pub fn Game.richest(self) -> List<Seat> {
+  claim not result.is_empty()
+  claim every seat: Seat {
+    result.has(seat) == every other in @traders { other.coins <= @traders[seat].coins }
+  }
+
   seats.filter(seat => @traders.all(other => other.coins <= @traders[seat].coins))
 }

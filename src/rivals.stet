@@ -27,6 +27,12 @@ fn loses_by_waiting(game: Game, seat: Seat, profit_now: Int) -> Bool {
 }
 
 pub fn Rival.bids(self, game: Game) -> Bool {
+  claim if result { game.price() <= game.traders[@seat].coins }
+  claim if result { game.price() < lot_worth(game, @seat) }
+
+  // A free lot that's of any use is always taken.
+  claim if game.rate == 0 and lot_worth(game, @seat) > 0 { result }
+
   price = game.price()
   worth = lot_worth(game, @seat)
   if not game.can_afford(@seat) or price >= worth { return false }
