@@ -42,9 +42,30 @@ pub type Game {
   claim @lot <= lot_count
   // Nobody is ever in debt.
   claim every trader in @traders { trader.coins >= 0 }
+  // An order counts just the baskets that were placed with it, so none counts toward two.
+  claim every id, order in @orders {
+    order.filled == @baskets.count(basket => basket.place == :in_order(id))
+  }
+  claim every basket in @baskets {
+    if basket.place is :in_order(id) { id < @orders.size }
+  }
+  // No order takes more baskets than its card asks for.
+  claim every order in @orders { order.filled <= order.card.baskets }
+  claim hands_are_open_and_apart(@traders, @orders)
   // No basket is lost, changes its variety or gets a clock of its own, and one that has been placed
   // stays with that order.
   claim every method { keeps_baskets((old self).baskets, @baskets) }
+
+spec fn hands_are_open_and_apart(traders: [Trader; seat_count], orders: [Order]) -> Bool {
+  every seat: Seat, slot: Slot {
+    id = traders[seat].hand[slot]
+    id < orders.size
+      and orders[id].filled < orders[id].card.baskets
+      and every other_seat: Seat, other_slot: Slot {
+        traders[other_seat].hand[other_slot] != id or (other_seat == seat and other_slot == slot)
+      }
+  }
+}
 
 spec fn keeps_baskets(before: [Basket], after: [Basket]) -> Bool {
   before.size <= after.size and every id in 0..before.size {
@@ -222,11 +243,46 @@ pub fn Game.hand(self, seat: Seat) -> [Order; hand_size] {
   arrays.map(@traders[seat].hand, id => @orders[id])
 }
 
+// The customers' wishes, as README.md gives them.
+spec fn is_wanted(card: OrderCard, basket: Basket, clock: Int) -> Bool {
+  age = clock - basket.picked_at
+  (card.variety is none or card.variety == basket.variety) and match card.customer {
+    :exporter => age <= 5
+    :stall => 6 <= age <= 9
+    :juicer => 10 <= age <= 13
+  }
+}
+
 pub type PlacingRefusal = not_in_store | not_wanted
 
 // Places a basket with one of its owner's orders, and returns what that earned. An order that's
 // complete is replaced from the deck. Placing takes no time, and is still open after the last lot.
 pub fn Game.place(edit self, seat: Seat, id: Size, slot: Slot) -> Size {
+  spec was = old self
+  spec chosen = was.traders[seat].hand[slot]
+  spec card = was.orders[chosen].card
+
+  claim succeeds
+    == (id < was.baskets.size
+      and was.baskets[id].place == :in_store(seat)
+      and is_wanted(card, was.baskets[id], was.clock))
+  claim if fails { self == was }
+  claim @clock == was.clock and @lot == was.lot and @rate == was.rate
+
+  // Only that basket moves, and only its owner is paid.
+  claim if succeeds {
+    @baskets[id].place == :in_order(chosen)
+      and (every other in 0..was.baskets.size {
+        other == id or @baskets[other] == was.baskets[other]
+      })
+      and @traders[seat].coins == was.traders[seat].coins + result
+      and every other: Seat { other == seat or @traders[other] == was.traders[other] }
+  }
+
+  claim if succeeds {
+    result == card.pay + if @orders[chosen].filled == card.baskets { card.bonus } else { 0 }
+  }
+
   if id >= @baskets.size or @baskets[id].place != :in_store(seat) {
     fail PlacingRefusal.not_in_store
   }
