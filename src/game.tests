@@ -1,3 +1,4 @@
+import ./cards { deal }
 import ./fixtures { dodo, game_of, green_pair, ngowe, pass, ripe_dodo, soft_single }
 
 test "when everyone passes, the price falls a step and the fruit ripens a step" {
@@ -119,4 +120,23 @@ test "the last lot can still be placed, and can decide the winner" {
   _ = game.call([3])
   expect game.is_over() and game.richest() == [1, 2]
   expect game.place(3, 17, 0) == 5 and game.richest() == [3]
+}
+
+test "in any game, the lots are the ones dealt, and ties follow the queue that's shown" (
+  seed: Int,
+  calls: List<[Bool; 4]>,
+) {
+  dealt = deal(seed)
+  var game = Game.new(dealt), landed_at = 0
+  while not game.is_over() {
+    on_sale = dealt.lots[game.lot].map(fruit => fruit.after(game.clock - landed_at))
+    expect game.fruit_in_lot(game.lot) == on_sale and game.price() == game.rate * on_sale.size
+
+    wishes = calls.get(game.clock) else [false; 4]
+    bidders = seats.filter(seat => wishes[seat] and game.can_afford(seat))
+    first_in_queue = game.queue().filter(seat => bidders.has(seat)).first()
+    outcome = game.call(bidders)
+    if first_in_queue is some(first) { expect outcome is :sold(buyer, _) and buyer == first }
+    if outcome != :price_fell and game.lot % 3 == 0 { landed_at = game.clock }
+  }
 }

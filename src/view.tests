@@ -1,4 +1,5 @@
 // A Session runs the view with no terminal.
+import ./cards { OrderCard }
 import ./fixtures { dodo, game_of, green_pair, ngowe, ripe_dodo }
 
 fn app_with(game: Game) -> App { App { deal_number: 7, sitting: Sitting.new(game) } }
@@ -123,10 +124,8 @@ test "nothing is cut off in a whole game" {
   while app.sitting.phase is not :finished {
     game = app.sitting.game
     is_bargain = not game.is_over() and game.rate <= 5 and game.can_afford(player)
-    for key in [
-      "a",
-      if app.sitting.phase is not :bidding { "\r" } else if is_bargain { "b" } else { " " },
-    ] {
+    turn = if app.sitting.phase is not :bidding { "\r" } else if is_bargain { "b" } else { " " }
+    for key in ["a", turn] {
       session.send_keys(key)
       screen = render(edit session, edit app)
       expect screen.contains("q quit") and not screen.contains("…")
@@ -143,4 +142,13 @@ test "any keys and clicks leave a basket selected, if there is one" (seed: u32, 
     _ = render(edit session, edit app)
     expect app.sitting.selected < max(app.sitting.game.store(player).size, 1)
   }
+}
+
+test "a long list of baskets scrolls, and the last can be placed" {
+  orders = [ripe_dodo] + List.filled(11, OrderCard { ..ripe_dodo, variety: :boribo })
+  app = app_with(game_of([ngowe(0), ngowe(0), dodo(0)], orders))
+  keys = "  b\r  b{down.repeat(5)}"
+  screen = screen_after(app, keys)
+  expect screen.contains("Your baskets (6)") and screen.contains("▸Dodo ripe 4 left spare")
+  expect screen_after(app, "{keys}1").contains("The stall pays you 8.")
 }

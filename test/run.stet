@@ -1,6 +1,5 @@
 // Types into the built program, PROGRAM, on a terminal of its own, and checks what it draws.
-//
-// Keep this to starting, a key or two and quitting. Test whole screens with a ui.Session.
+// It plays one whole game. src/view.tests has the tests of each screen.
 import exec
 import net
 import settings
@@ -33,7 +32,12 @@ fn main() {
   wait_for(terminal, edit screen, "For sale")
   terminal.add("b".bytes)
   wait_for(terminal, edit screen, "You buy the lot")
-  terminal.add("qy".bytes)
+
+  // Eight passes see off any lot, and Space does nothing once it has gone.
+  terminal.add("a\r        ".repeat(18).bytes)
+  terminal.add("\r".bytes)
+  wait_for(terminal, edit screen, "The last boat has sailed")
+  terminal.add("q".bytes)
 
   // Read to the end, since it can't end while the terminal's buffer is full.
   while tasks.limit_waits(10s, () => terminal.next()) is not none {}
