@@ -4,9 +4,6 @@ import arrays
 import ./cards { Fruit, OrderCard, lot_count }
 import ./game { Game, Order, Seat, Slot, hand_size }
 
-// Fruit as it is now, and how many steps it will be until the trader has it.
-data Stock { fruit: Fruit, arrives_in: Size = 0 }
-
 // Place the basket at position `basket` with the order in `slot`, `wait` steps from now.
 pub data Move { basket: Size, slot: Slot, wait: Size }
 
@@ -15,9 +12,9 @@ pub data Plan { coins: Int = 0, moves: List<Move> = [] }
 // Of two plans that pay the same, the quicker is better, since it frees coins and orders sooner.
 fn Plan.rank(self) -> (Int, Int) { (@coins, -@moves.sum(move => move.wait)) }
 
-fn wait_until_accepted(stock: Stock, card: OrderCard, steps_left: Size) -> Size? {
-  for wait in stock.arrives_in..=steps_left {
-    if card.accepts(stock.fruit.variety, stock.fruit.age + wait) { return wait }
+fn wait_until_accepted(fruit: Fruit, card: OrderCard, steps_left: Size) -> Size? {
+  for wait in 0..=steps_left {
+    if card.accepts(fruit.variety, fruit.age + wait) { return wait }
   }
 
   none
@@ -25,13 +22,13 @@ fn wait_until_accepted(stock: Stock, card: OrderCard, steps_left: Size) -> Size?
 
 // A bonus can make it right to give a basket to an order that pays less for it, so a greedy choice
 // won't do. This keeps the best plan for each way that the orders can be part filled.
-fn best_plan(stocks: [Stock], hand: [Order; hand_size], steps_left: Size) -> Plan {
+fn best_plan(baskets: [Fruit], hand: [Order; hand_size], steps_left: Size) -> Plan {
   var best = Map.of_pairs([(arrays.map(hand, order => order.filled), Plan {})])
-  for basket, stock in stocks {
+  for basket, fruit in baskets {
     without_basket = copy best
     for slot in 0..hand_size {
       card = hand[slot].card
-      wait = wait_until_accepted(stock, card, steps_left) else continue
+      wait = wait_until_accepted(fruit, card, steps_left) else continue
       for filled, plan in without_basket {
         if filled[slot] == card.baskets { continue }
         var now_filled = copy filled
@@ -53,23 +50,35 @@ fn best_plan(stocks: [Stock], hand: [Order; hand_size], steps_left: Size) -> Pla
 // Every lot takes at least a step, so a plan can count on this many, however the others bid.
 fn sure_steps_left(game: Game) -> Size { lot_count - game.lot }
 
-fn stock_in_store(game: Game, seat: Seat) -> List<Stock> {
-  game.store(seat).map(id => Stock { fruit: game.fruit(id) })
+fn fruit_in_store(game: Game, seat: Seat) -> List<Fruit> {
+  game.store(seat).map(id => game.fruit(id))
 }
 
 // The best use of what a trader holds. A move's `basket` is a position in `game.store(seat)`.
 pub fn plan_for_store(game: Game, seat: Seat) -> Plan {
-  best_plan(stock_in_store(game, seat), game.hand(seat), sure_steps_left(game))
+  best_plan(fruit_in_store(game, seat), game.hand(seat), sure_steps_left(game))
 }
 
 // What the lot that's for sale would add to a trader's earnings, if they bought it after everyone
 // had passed this many more times. Its delivery takes one more step.
 pub fn lot_worth(game: Game, seat: Seat, passes: Size = 0) -> Int {
-  held = stock_in_store(game, seat)
-  bought = game.fruit_in_lot(game.lot).map(fruit => Stock { fruit, arrives_in: passes + 1 })
-  steps_left = passes + sure_steps_left(game)
-  hand = game.hand(seat)
-  best_plan(held + bought, hand, steps_left).coins - best_plan(held, hand, steps_left).coins
+  require not game.is_over()
+
+  // Until the lot arrives, the trader can't count on it, and so follows their best plan without it.
+  held = fruit_in_store(game, seat)
+  var hand = game.hand(seat), kept = List<Fruit>()
+  moves = best_plan(held, hand, passes + sure_steps_left(game)).moves
+  for basket, fruit in held {
+    if moves.first_where(move => move.basket == basket) is some(move) and move.wait <= passes {
+      hand[move.slot].filled += 1
+    } else {
+      kept.push(fruit.after(passes + 1))
+    }
+  }
+
+  bought = game.fruit_in_lot(game.lot).map(fruit => fruit.after(passes + 1))
+  steps_left = sure_steps_left(game) - 1
+  best_plan(kept + bought, hand, steps_left).coins - best_plan(kept, hand, steps_left).coins
 }
 
 // Places each basket that the best plan would place now, and returns what they earned. It plans

@@ -34,6 +34,16 @@ test "a basket is kept back for an order that pays more" {
   expect place_due_baskets(edit game, 0) == 9
 }
 
+test "a lot's worth doesn't count on placing a basket that has been kept back" {
+  green_single = OrderCard { ..green_pair, baskets: 1, bonus: 0 }
+  var game = game_of([dodo(4)], [green_single, OrderCard { ..ripe_dodo, pay: 9 }, soft_single])
+  _ = game.call([0])
+
+  // The held basket is kept for the stall, so it's too ripe for the exporter when the lot arrives.
+  expect place_due_baskets(edit game, 0) == 0
+  expect lot_worth(game, 0) == 4
+}
+
 test "a new order is filled at once from what's left" {
   var game = game_of([dodo(7), dodo(7), dodo(7), dodo(7)], [ripe_dodo])
   _ = game.call([0])
@@ -41,7 +51,7 @@ test "a new order is filled at once from what's left" {
 }
 
 type Small = Int where 0 <= it <= 18
-type FewBaskets = List<(Variety, Small, Bool)> where it.size <= 6
+type FewBaskets = List<(Variety, Small)> where it.size <= 6
 
 data SampleOrder {
   customer: Customer,
@@ -52,23 +62,23 @@ data SampleOrder {
 }
 
 // A plain model, from the rules in README.md. It shares no code with the planner.
-fn could_fill(stock: Stock, order: SampleOrder, steps_left: Int) -> Bool {
+fn could_fill(fruit: Fruit, order: SampleOrder, steps_left: Int) -> Bool {
   (youngest, oldest) = match order.customer {
     :exporter => (0, 5)
     :stall => (6, 9)
     :juicer => (10, 13)
   }
 
-  if order.variety is some(variety) and variety != stock.fruit.variety { return false }
-  max(youngest, stock.fruit.age + stock.arrives_in) <= min(oldest, stock.fruit.age + steps_left)
+  if order.variety is some(variety) and variety != fruit.variety { return false }
+  max(youngest, fruit.age) <= min(oldest, fruit.age + steps_left)
 }
 
 // Tries every way to give each basket to one order or to none.
-fn most_coins(stocks: [Stock], orders: [SampleOrder; 3], steps_left: Int) -> Int {
-  stock = stocks.first() else return 0
-  var most = most_coins(stocks[1..], orders, steps_left)
+fn most_coins(fruits: [Fruit], orders: [SampleOrder; 3], steps_left: Int) -> Int {
+  fruit = fruits.first() else return 0
+  var most = most_coins(fruits[1..], orders, steps_left)
   for slot, order in orders {
-    if not could_fill(stock, order, steps_left) { continue }
+    if not could_fill(fruit, order, steps_left) { continue }
     var after = orders, coins = Int(order.pay)
     if order.missing > 1 {
       after[slot].missing -= 1
@@ -77,7 +87,7 @@ fn most_coins(stocks: [Stock], orders: [SampleOrder; 3], steps_left: Int) -> Int
       after[slot] = SampleOrder { ..order, pay: 0, bonus: 0 }
     }
 
-    most = max(most, coins + most_coins(stocks[1..], after, steps_left))
+    most = max(most, coins + most_coins(fruits[1..], after, steps_left))
   }
 
   most
@@ -88,17 +98,13 @@ test "no way of sharing out the baskets beats the plan" (
   orders: [SampleOrder; 3],
   steps_left: Small,
 ) {
-  stocks = baskets.map(((variety, age, is_late)) => Stock {
-    fruit: Fruit { variety, age },
-    arrives_in: if is_late { 2 } else { 0 },
-  })
-
+  fruits = baskets.map(((variety, age)) => Fruit { variety, age })
   hand = arrays.map(orders, order => {
     SampleOrder { customer, variety, missing, pay, bonus } = order
     Order { card: OrderCard { customer, variety, baskets: 3, pay, bonus }, filled: 3 - missing }
   })
 
-  plan = best_plan(stocks, hand, steps_left)
-  expect plan.coins == most_coins(stocks, orders, steps_left)
+  plan = best_plan(fruits, hand, steps_left)
+  expect plan.coins == most_coins(fruits, orders, steps_left)
   expect Set.of(plan.moves.map(move => move.basket)).size == plan.moves.size
 }

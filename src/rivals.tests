@@ -47,6 +47,14 @@ test "a rival collects all that they valued a lot at, however the player bids" (
   seed: Int,
   player_bids: List<Bool>,
 ) {
+  check_rivals_collect(seed, player_bids)
+}
+
+test "a rival collects what they valued in deal 15, where a kept basket was once counted on" {
+  check_rivals_collect(15, [])
+}
+
+fn check_rivals_collect(seed: Int, player_bids: [Bool]) {
   var game = Game.new(deal(seed))
   while not game.is_over() {
     var calls = bidders(game), expected = seats.map(seat => prospects(game, seat))
