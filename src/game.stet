@@ -276,6 +276,7 @@ pub fn Game.place(edit self, seat: Seat, id: Size, slot: Slot) -> Size {
         other == id or @baskets[other] == was.baskets[other]
       })
       and @traders[seat].coins == was.traders[seat].coins + result
+      and @traders[seat].last_bought_at == was.traders[seat].last_bought_at
       and every other: Seat { other == seat or @traders[other] == was.traders[other] }
   }
 
