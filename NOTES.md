@@ -18,3 +18,21 @@ SPEC.md is a short brief, so these were decided here. The owner may want them ot
    card says.
 6. A computer trader never pays more for a lot than it adds to the orders that they can still fill.
 7. The game ends after the last boat, and the richest trader wins.
+
+## Other rules
+- Before anyone has bought, ties go to the player, and then to Amina, Baraka and Zawadi.
+- Traders who end with equal coins share the win. Baskets that are left over count for nothing.
+- A bid that the player can't cover is refused, and doesn't count as a pass.
+- The next boat unloads as soon as the last lot of the one before has gone. Fruit doesn't ripen at
+  sea, and a boat's later lots tend to be greener.
+- Placing takes no time. It's open at every price and after every lot, including the last, until
+  the player ends the game. Nothing is placed for the player unless they press a key.
+- Rotten baskets leave a store by themselves. A store holds any number of baskets.
+- An order's bonus is 3 coins for each basket after its first. Orders don't expire, and the deck is
+  used again in the same order when it runs out.
+- Worth and advice count only the orders in hand, and only ripening that's sure to happen, which is
+  one step for each lot that's left. So near the end, a basket marked "spare" may yet find a use.
+- A computer trader gives up the profit they hoped for if one more step would cost more than it
+  saves. They never see the player's call before making their own.
+- A new game plays the next deal number. A game isn't saved, so q asks first once one has begun.
+- In a window that's too small, the game waits and takes only q.
