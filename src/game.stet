@@ -1,6 +1,5 @@
 // The rules of the game. Only this module can change a Game, so the player and the computer traders
 // are held to the same rules.
-import arrays
 import ./cards { Deal, Fruit, OrderCard, Variety, lot_count, lots_per_boat, stage_at }
 
 pub const seat_count = 4
@@ -80,8 +79,13 @@ pub fn Game.new(dealt: Deal) -> Game {
     dealt,
     baskets: unload(dealt, 0, 0),
     orders: List.filled_by(seat_count * hand_size, id => draw_order(dealt, id)),
-    traders: arrays.map(seats, seat => Trader { hand: [seat, seat + 4, seat + 8] }),
+    traders: [deal_in(0), deal_in(1), deal_in(2), deal_in(3)],
   }
+}
+
+// The first orders are dealt around the table, one at a time.
+fn deal_in(seat: Seat) -> Trader {
+  Trader { hand: [seat, seat + seat_count, seat + 2 * seat_count] }
 }
 
 // The deck is turned over and used again when it runs out.
@@ -239,9 +243,7 @@ fn Game.move_to_next_lot(edit self) {
   if not @is_over() and @lot % lots_per_boat == 0 { @baskets.append(unload(@dealt, @lot, @clock)) }
 }
 
-pub fn Game.hand(self, seat: Seat) -> [Order; hand_size] {
-  arrays.map(@traders[seat].hand, id => @orders[id])
-}
+pub fn Game.hand(self, seat: Seat) -> List<Order> { @traders[seat].hand.map(id => @orders[id]) }
 
 // The customers' wishes, as README.md gives them.
 spec fn is_wanted(card: OrderCard, basket: Basket, clock: Int) -> Bool {

@@ -1,6 +1,5 @@
 // What fruit is worth to a trader: the most that their open orders will pay for it. The computer
 // traders bid by this, and the screen shows the player the same figures.
-import arrays
 import ./cards { Fruit, OrderCard, lot_count }
 import ./game { Game, Order, Seat, Slot, hand_size }
 
@@ -22,8 +21,8 @@ fn wait_until_accepted(fruit: Fruit, card: OrderCard, steps_left: Size) -> Size?
 
 // A bonus can make it right to give a basket to an order that pays less for it, so a greedy choice
 // won't do. This keeps the best plan for each way that the orders can be part filled.
-fn best_plan(baskets: [Fruit], hand: [Order; hand_size], steps_left: Size) -> Plan {
-  var best = Map.of_pairs([(arrays.map(hand, order => order.filled), Plan {})])
+fn best_plan(baskets: [Fruit], hand: [Order], steps_left: Size) -> Plan {
+  var best = Map.of_pairs([(hand.map(order => order.filled), Plan {})])
   for basket, fruit in baskets {
     without_basket = copy best
     for slot in 0..hand_size {

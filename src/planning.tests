@@ -99,7 +99,7 @@ test "no way of sharing out the baskets beats the plan" (
   steps_left: Small,
 ) {
   fruits = baskets.map(((variety, age)) => Fruit { variety, age })
-  hand = arrays.map(orders, order => {
+  hand = orders.map(order => {
     SampleOrder { customer, variety, missing, pay, bonus } = order
     Order { card: OrderCard { customer, variety, baskets: 3, pay, bonus }, filled: 3 - missing }
   })
