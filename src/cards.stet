@@ -68,7 +68,26 @@ pub fn OrderCard.payment(self, filled: Int) -> Size {
 pub data Deal { lots: List<Lot>, orders: List<OrderCard> }
   where lots.size == lot_count and orders.size > 0
 
+// What a card pays, as README.md and NOTES.md give it.
+spec fn has_listed_pay(card: OrderCard) -> Bool {
+  (for_any, for_named) = match card.customer {
+    :exporter => (8, 10)
+    :stall => (6, 8)
+    :juicer => (4, 6)
+  }
+
+  card.pay == (if card.variety is none { for_any } else { for_named })
+    and card.bonus == [0, 3, 6][card.baskets - 1]
+}
+
 pub fn deal(seed: Int) -> Deal {
+  claim every card in result.orders { has_listed_pay(card) }
+
+  // A lot has three or four baskets, which land green or ripe.
+  claim every lot in result.lots {
+    3 <= lot.size <= 4 and every fruit in lot { fruit.age <= 9 }
+  }
+
   var rng = random.new(seed), lots = List<Lot>(), orders = order_deck()
   for number in 0..lot_count { lots.push(random_lot(edit rng, number % lots_per_boat)) }
   rng.shuffle(edit orders)
@@ -93,6 +112,8 @@ fn random_lot(edit rng: random.Rng, position: Int) -> Lot {
 // For each customer and size, two cards take any variety and one asks for each. A choosy customer
 // pays more.
 fn order_deck() -> List<OrderCard> {
+  claim every card in result { has_listed_pay(card) }
+
   var deck = List<OrderCard>()
   for customer in Customer.all {
     for baskets in 1..=3 {

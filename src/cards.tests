@@ -27,3 +27,37 @@ test "a deal has every order card, and no fruit lands rotten" (seed: Int) {
   expect order_deck().all(card => dealt.orders.has(card))
   expect dealt.lots.all(lot => lot.all(fruit => stage_at(fruit.age) != :rotten))
 }
+
+test "the deck has two cards for any variety and one for each, at the pay in README.md" {
+  (customer, for_any, for_named) =
+    each((Customer.exporter, 8, 10), (Customer.stall, 6, 8), (Customer.juicer, 4, 6))
+
+  (baskets, bonus) = each((1, 0), (2, 3), (3, 6))
+  deck = deal(1).orders
+  takes_any = OrderCard { customer, variety: none, baskets, pay: for_any, bonus }
+  expect deck.count(card => card == takes_any) == 2
+  for variety in Variety.all {
+    expect deck.count(card => card == OrderCard { ..takes_any, variety, pay: for_named }) == 1
+  }
+}
+
+test "each deal has its own lots and its own order of cards" {
+  expect deal(1).lots != deal(2).lots and deal(1).orders != deal(2).orders
+}
+
+test "lots come in both sizes and every variety, and a boat's later lots are greener" {
+  var oldest = [0; lots_per_boat], sizes = Set<Int>(), varieties = Set<Variety>()
+  for seed in 0..20 {
+    for number, lot in deal(seed).lots {
+      sizes.add(lot.size)
+      position = number % lots_per_boat
+      for fruit in lot {
+        varieties.add(fruit.variety)
+        oldest[position] = max(oldest[position], fruit.age)
+      }
+    }
+  }
+
+  expect sizes == Set.of([3, 4]) and varieties == Set.of(Variety.all)
+  expect oldest[0] > oldest[1] > oldest[2]
+}
