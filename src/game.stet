@@ -51,6 +51,9 @@ pub type Game {
   // No order takes more baskets than its card asks for.
   claim every order in @orders { order.filled <= order.card.baskets }
   claim hands_are_open_and_apart(@traders, @orders)
+  // The orders are drawn in the order of the deck, which starts again when it runs out.
+  claim every id, order in @orders { order.card == @dealt.orders[id % @dealt.orders.size] }
+  claim every method { @dealt == (old self).dealt }
   // No basket is lost, changes its variety or gets a clock of its own, and one that has been placed
   // stays with that order.
   claim every method { keeps_baskets((old self).baskets, @baskets) }
@@ -75,6 +78,15 @@ spec fn keeps_baskets(before: [Basket], after: [Basket]) -> Bool {
 }
 
 pub fn Game.new(dealt: Deal) -> Game {
+  claim result.dealt == dealt and result.clock == 0 and result.lot == 0 and result.rate == 7
+
+  // Everyone starts with 30 coins, and the top twelve cards are dealt around the table.
+  claim result.orders.size == 12 and every order in result.orders { order.filled == 0 }
+  claim every seat: Seat {
+    result.traders[seat].coins == 30
+      and every slot: Slot { result.traders[seat].hand[slot] == seat + 4 * slot }
+  }
+
   Game {
     dealt,
     baskets: unload(dealt, 0, 0),
@@ -168,6 +180,7 @@ pub fn Game.call(edit self, bidders: [Seat]) -> Outcome {
 
   // All the fruit ripens one step, wherever it is.
   claim if succeeds { @clock == was.clock + 1 }
+  claim @orders == was.orders
 
   claim if succeeds and bidders.is_empty() {
     @traders == was.traders
@@ -270,6 +283,7 @@ pub fn Game.place(edit self, seat: Seat, id: Size, slot: Slot) -> Size {
       and is_wanted(card, was.baskets[id], was.clock))
   claim if fails { self == was }
   claim @clock == was.clock and @lot == was.lot and @rate == was.rate
+  claim @baskets.size == was.baskets.size
 
   // Only that basket moves, and only its owner is paid.
   claim if succeeds {
@@ -284,6 +298,23 @@ pub fn Game.place(edit self, seat: Seat, id: Size, slot: Slot) -> Size {
 
   claim if succeeds {
     result == card.pay + if @orders[chosen].filled == card.baskets { card.bonus } else { 0 }
+  }
+
+  // A complete order gives way to the next card of the deck, and any other stays in the hand.
+  claim if succeeds {
+    is_complete = was.orders[chosen].filled + 1 == card.baskets
+    @orders[chosen].filled == was.orders[chosen].filled + 1
+      and (every other, order in was.orders { other == chosen or @orders[other] == order })
+      and (every other: Slot {
+        other == slot or @traders[seat].hand[other] == was.traders[seat].hand[other]
+      })
+      and if is_complete {
+        @orders.size == was.orders.size + 1
+          and @traders[seat].hand[slot] == was.orders.size
+          and @orders[was.orders.size].filled == 0
+      } else {
+        @orders.size == was.orders.size and @traders[seat].hand[slot] == chosen
+      }
   }
 
   if id >= @baskets.size or @baskets[id].place != :in_store(seat) {

@@ -90,6 +90,21 @@ test "each basket is paid for, and the last brings the bonus and a new order" {
   expect game.traders[0].coins == 30 - 14 + 19 and game.store(0).is_empty()
 }
 
+test "a complete order is replaced by the next card, and the deck starts again when it runs out" {
+  // Each card is known by its pay. The first twelve are dealt, which leaves two.
+  deck = List.filled_by(14, id => OrderCard { ..ripe_dodo, pay: 100 + id })
+  var game = game_of([dodo(6), dodo(6), dodo(6), dodo(6)], deck)
+  _ = game.call([0])
+  var drawn = List<Int>()
+  for id in 0..4 {
+    _ = game.place(0, id, 1)
+    drawn.push(game.hand(0)[1].card.pay)
+  }
+
+  expect drawn == [112, 113, 100, 101]
+  expect game.hand(0).map(order => order.card.pay) == [100, 101, 108]
+}
+
 test "a basket can't be placed twice" {
   var game = game_of([dodo(0)], [green_pair])
   _ = game.call([0])
