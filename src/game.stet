@@ -39,6 +39,7 @@ pub type Game {
   pub readonly traders: [Trader; seat_count],
 }
   claim @lot <= lot_count
+  claim every basket in @baskets { basket.picked_at <= @clock }
   // Nobody is ever in debt.
   claim every trader in @traders { trader.coins >= 0 }
   // An order counts just the baskets that were placed with it, so none counts toward two.
@@ -77,8 +78,24 @@ spec fn keeps_baskets(before: [Basket], after: [Basket]) -> Bool {
   }
 }
 
+// One lot's baskets, if it lands at this step of the clock with its fruit as it was dealt.
+spec fn landing(dealt: Deal, lot: Size, clock: Size) -> [Basket] {
+  fruits = dealt.lots.get(lot) else return []
+  fruits.map(fruit => {
+    Basket { variety: fruit.variety, picked_at: clock - fruit.age, place: :in_lot(lot) }
+  })
+}
+
+spec fn boatload(dealt: Deal, first_lot: Size, clock: Size) -> [Basket] {
+  if first_lot >= 18 { return [] }
+  landing(dealt, first_lot, clock)
+    + landing(dealt, first_lot + 1, clock)
+    + landing(dealt, first_lot + 2, clock)
+}
+
 pub fn Game.new(dealt: Deal) -> Game {
   claim result.dealt == dealt and result.clock == 0 and result.lot == 0 and result.rate == 7
+  claim result.baskets == boatload(dealt, 0, 0)
 
   // Everyone starts with 30 coins, and the top twelve cards are dealt around the table.
   claim result.orders.size == 12 and every order in result.orders { order.filled == 0 }
@@ -107,9 +124,19 @@ fn draw_order(dealt: Deal, id: Size) -> Order {
 
 // The baskets of the boat that begins with `first_lot`, as they land at this step of the clock.
 fn unload(dealt: Deal, first_lot: Size, clock: Size) -> List<Basket> {
+  claim result == boatload(dealt, first_lot, clock)
+
   var landed = List<Basket>()
   for lot in first_lot..first_lot + lots_per_boat {
-    for fruit in dealt.lots[lot] {
+    invariant landed
+      == (if lot > first_lot { landing(dealt, first_lot, clock) } else { [] })
+        + (if lot > first_lot + 1 { landing(dealt, first_lot + 1, clock) } else { [] })
+        + (if lot > first_lot + 2 { landing(dealt, first_lot + 2, clock) } else { [] })
+
+    spec earlier = landed
+    for at, fruit in dealt.lots[lot] {
+      invariant landed == earlier + landing(dealt, lot, clock)[..at]
+
       landed.push(Basket {
         variety: fruit.variety,
         picked_at: clock - fruit.age,
@@ -121,7 +148,11 @@ fn unload(dealt: Deal, first_lot: Size, clock: Size) -> List<Basket> {
   landed
 }
 
-pub fn Game.is_over(self) -> Bool { @lot == lot_count }
+pub fn Game.is_over(self) -> Bool {
+  claim result == (@lot == 6 * 3)
+
+  @lot == lot_count
+}
 
 pub fn Game.age(self, id: Size) -> Int {
   claim result + @baskets[id].picked_at == @clock
@@ -130,10 +161,15 @@ pub fn Game.age(self, id: Size) -> Int {
 }
 
 pub fn Game.fruit(self, id: Size) -> Fruit {
+  claim result.variety == @baskets[id].variety and result.age == @clock - @baskets[id].picked_at
+
   Fruit { variety: @baskets[id].variety, age: @age(id) }
 }
 
 fn Game.ids_at(self, place: Place) -> List<Size> {
+  claim result == range_list(0, @baskets.size).filter(id => @baskets[id].place == place)
+  claim result.map(id => @baskets[id]) == @baskets.filter(basket => basket.place == place)
+
   var ids = List<Size>()
   for id, basket in @baskets {
     if basket.place == place { ids.push(id) }
@@ -144,11 +180,25 @@ fn Game.ids_at(self, place: Place) -> List<Size> {
 
 // The fruit in a lot as it is now. It's empty until the lot's boat is in, and after it's sold.
 pub fn Game.fruit_in_lot(self, lot: Size) -> List<Fruit> {
+  spec in_lot = @baskets.filter(basket => basket.place == :in_lot(lot))
+  claim result.size == in_lot.size and every at, basket in in_lot {
+    result[at].variety == basket.variety and result[at].age == @clock - basket.picked_at
+  }
+
   @ids_at(:in_lot(lot)).map(id => @fruit(id))
 }
 
 // The ids of a trader's baskets, apart from those that have rotted.
 pub fn Game.store(self, seat: Seat) -> List<Size> {
+  claim every id: Size {
+    result.has(id)
+      == (id < @baskets.size
+        and @baskets[id].place == :in_store(seat)
+        and @clock - @baskets[id].picked_at < 14)
+  }
+
+  claim every at in 1..result.size { result[at - 1] < result[at] }
+
   @ids_at(:in_store(seat)).filter(id => stage_at(@age(id)) != :rotten)
 }
 
@@ -182,6 +232,10 @@ pub fn Game.call(edit self, bidders: [Seat]) -> Outcome {
   claim if succeeds { @clock == was.clock + 1 }
   claim @orders == was.orders
 
+  // The next boat unloads just what was dealt, as soon as the last lot of the one before has gone.
+  claim @baskets[was.baskets.size..]
+    == if @lot > was.lot and @lot % 3 == 0 { boatload(@dealt, @lot, @clock) } else { [] }
+
   claim if succeeds and bidders.is_empty() {
     @traders == was.traders
       and (every id in 0..was.baskets.size { @baskets[id] == was.baskets[id] })
@@ -198,7 +252,9 @@ pub fn Game.call(edit self, bidders: [Seat]) -> Outcome {
       and bidders.has(buyer)
       and price == asked
       and (every seat in bidders {
-        was.traders[buyer].last_bought_at <= was.traders[seat].last_bought_at
+        was.traders[buyer].last_bought_at < was.traders[seat].last_bought_at
+          or (was.traders[buyer].last_bought_at == was.traders[seat].last_bought_at
+            and buyer <= seat)
       })
       and @traders[buyer] == Trader {
         hand: was.traders[buyer].hand,
