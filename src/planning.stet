@@ -1,7 +1,12 @@
 // What fruit is worth to a trader: the most that their open orders will pay for it. The computer
 // traders bid by this, and the screen shows the player the same figures.
+part proofs/planning
+
 import ./cards { Fruit, OrderCard, lot_count }
 import ./game { Game, Order, Seat, Slot, hand_size }
+import ./planning_spec {
+  can_follow, could_take, earnings, most_by_placing, most_coins, most_coins_from,
+}
 
 // Place the basket at position `basket` with the order in `slot`, `wait` steps from now.
 pub data Move { basket: Size, slot: Slot, wait: Size }
@@ -12,6 +17,11 @@ pub data Plan { coins: Int = 0, moves: List<Move> = [] }
 fn Plan.rank(self) -> (Int, Int) { (@coins, -@moves.sum(move => move.wait)) }
 
 fn wait_until_accepted(fruit: Fruit, card: OrderCard, steps_left: Size) -> Size? {
+  claim (result is not none) == could_take(card, fruit, steps_left)
+  claim if result is some(wait) {
+    wait <= steps_left and could_take(card, fruit, wait) and not could_take(card, fruit, wait - 1)
+  }
+
   for wait in 0..=steps_left {
     if card.accepts(fruit.variety, fruit.age + wait) { return wait }
   }
@@ -19,23 +29,46 @@ fn wait_until_accepted(fruit: Fruit, card: OrderCard, steps_left: Size) -> Size?
   none
 }
 
+// The key is how many baskets each order in the hand has had.
+type BestPlans = Map<List<Size>, Plan>
+
 // A bonus can make it right to give a basket to an order that pays less for it, so a greedy choice
 // won't do. This keeps the best plan for each way that the orders can be part filled.
 fn best_plan(baskets: [Fruit], hand: [Order], steps_left: Size) -> Plan {
-  var best = Map.of_pairs([(hand.map(order => order.filled), Plan {})])
+  require hand.size == hand_size
+
+  // No way of sharing out the baskets earns more, and the moves really do earn this.
+  claim result.coins == most_coins(baskets, hand, steps_left)
+  claim can_follow(result.moves, baskets, hand, steps_left)
+  claim result.coins == earnings(result.moves, hand)
+
+  spec search = Search { baskets, hand, steps: steps_left }
+  var best: BestPlans = Map.of_pairs([(hand.map(order => order.filled), Plan {})])
   for basket, fruit in baskets {
+    invariant search.are_sound(best, basket) and search.can_earn_most(best, basket)
+
     without_basket = copy best
     for slot in 0..hand_size {
+      invariant search.are_sound(best, basket + 1)
+      invariant every key, known in without_basket {
+        search.has_tried(best, known, key, fruit, slot)
+      }
+
       card = hand[slot].card
       wait = wait_until_accepted(fruit, card, steps_left) else continue
+      move = Move { basket, slot, wait }
       for filled, plan in without_basket {
-        if filled[slot] == card.baskets { continue }
+        invariant search.are_sound(best, basket + 1)
+        invariant every key, known in without_basket {
+          search.has_tried(best, known, key, fruit, if _rest.has(key) { slot } else { slot + 1 })
+        }
+
+        if filled[slot] >= card.baskets { continue }
         var now_filled = copy filled
         now_filled[slot] += 1
-        longer = Plan {
-          coins: plan.coins + card.payment(filled[slot]),
-          moves: plan.moves + [Move { basket, slot, wait }],
-        }
+        longer = Plan { coins: plan.coins + card.payment(filled[slot]), moves: plan.moves + [move] }
+        prove now_filled == filled.with_item_at(slot, filled[slot] + 1)
+        proof stays_sound(search, plan, filled, move, longer)
 
         if best.get(now_filled) is some(known) and known.rank() >= longer.rank() { continue }
         best[now_filled] = longer

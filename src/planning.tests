@@ -74,9 +74,9 @@ fn could_fill(fruit: Fruit, order: SampleOrder, steps_left: Int) -> Bool {
 }
 
 // Tries every way to give each basket to one order or to none.
-fn most_coins(fruits: [Fruit], orders: [SampleOrder; 3], steps_left: Int) -> Int {
+fn best_sharing(fruits: [Fruit], orders: [SampleOrder; 3], steps_left: Int) -> Int {
   fruit = fruits.first() else return 0
-  var most = most_coins(fruits[1..], orders, steps_left)
+  var most = best_sharing(fruits[1..], orders, steps_left)
   for slot, order in orders {
     if not could_fill(fruit, order, steps_left) { continue }
     var after = orders, coins = Int(order.pay)
@@ -87,7 +87,7 @@ fn most_coins(fruits: [Fruit], orders: [SampleOrder; 3], steps_left: Int) -> Int
       after[slot] = SampleOrder { ..order, pay: 0, bonus: 0 }
     }
 
-    most = max(most, coins + most_coins(fruits[1..], after, steps_left))
+    most = max(most, coins + best_sharing(fruits[1..], after, steps_left))
   }
 
   most
@@ -105,6 +105,6 @@ test "no way of sharing out the baskets beats the plan" (
   })
 
   plan = best_plan(fruits, hand, steps_left)
-  expect plan.coins == most_coins(fruits, orders, steps_left)
+  expect plan.coins == best_sharing(fruits, orders, steps_left)
   expect Set.of(plan.moves.map(move => move.basket)).size == plan.moves.size
 }
