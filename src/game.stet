@@ -198,8 +198,15 @@ pub fn Game.store(self, seat: Seat) -> List<Size> {
   }
 
   claim every at in 1..result.size { result[at - 1] < result[at] }
+  claim result.map(id => @baskets[id])
+    == @baskets.filter(basket => basket.place == :in_store(seat) and @clock - basket.picked_at < 14)
 
-  @ids_at(:in_store(seat)).filter(id => stage_at(@age(id)) != :rotten)
+  var ids = List<Size>()
+  for id, basket in @baskets {
+    if basket.place == :in_store(seat) and stage_at(@age(id)) != :rotten { ids.push(id) }
+  }
+
+  ids
 }
 
 pub fn Game.price_at(self, rate: Rate) -> Size {

@@ -5,7 +5,8 @@ part proofs/planning
 import ./cards { Fruit, OrderCard, lot_count }
 import ./game { Game, Order, Seat, Slot, hand_size }
 import ./planning_spec {
-  can_follow, could_take, earnings, most_by_placing, most_coins, most_coins_from,
+  is_useless_on_delivery, fruit_at, hand_of, held_by, worth_on_delivery, can_follow, could_take,
+  earnings, most_by_placing, most_coins, most_coins_from,
 }
 
 // Place the basket at position `basket` with the order in `slot`, `wait` steps from now.
@@ -83,12 +84,35 @@ fn best_plan(baskets: [Fruit], hand: [Order], steps_left: Size) -> Plan {
 fn sure_steps_left(game: Game) -> Size { lot_count - game.lot }
 
 fn fruit_in_store(game: Game, seat: Seat) -> List<Fruit> {
+  claim result == held_by(game, seat).map(basket => fruit_at(basket, game.clock))
+
   game.store(seat).map(id => game.fruit(id))
 }
 
 // The best use of what a trader holds. A move's `basket` is a position in `game.store(seat)`.
 pub fn plan_for_store(game: Game, seat: Seat) -> Plan {
+  spec held = held_by(game, seat).map(basket => fruit_at(basket, game.clock))
+  claim result.coins == most_coins(held, hand_of(game, seat), 18 - game.lot)
+  claim result.coins == earnings(result.moves, hand_of(game, seat))
+  claim can_follow(result.moves, held, hand_of(game, seat), 18 - game.lot)
+
   best_plan(fruit_in_store(game, seat), game.hand(seat), sure_steps_left(game))
+}
+
+// Until a lot arrives, a trader can't count on it, and so follows their best plan without it. These
+// are the moves that they'd make now and during this many passes.
+pub fn moves_due(game: Game, seat: Seat, passes: Size = 0) -> List<Move> {
+  spec held = held_by(game, seat).map(basket => fruit_at(basket, game.clock))
+  spec hand = hand_of(game, seat)
+  spec steps = passes + 18 - game.lot
+  claim any moves: List<Move> {
+    can_follow(moves, held, hand, steps)
+      and earnings(moves, hand) == most_coins(held, hand, steps)
+      and result == moves.filter(move => move.wait <= passes)
+  }
+
+  plan = best_plan(fruit_in_store(game, seat), game.hand(seat), passes + sure_steps_left(game))
+  plan.moves.filter(move => move.wait <= passes)
 }
 
 // What the lot that's for sale would add to a trader's earnings, if they bought it after everyone
@@ -96,20 +120,50 @@ pub fn plan_for_store(game: Game, seat: Seat) -> Plan {
 pub fn lot_worth(game: Game, seat: Seat, passes: Size = 0) -> Int {
   require not game.is_over()
 
-  // Until the lot arrives, the trader can't count on it, and so follows their best plan without it.
-  held = fruit_in_store(game, seat)
+  claim result == worth_on_delivery(game, seat, passes, moves_due(game, seat, passes))
+
+  // A lot never counts against a trader, and they see no value in one that none of their orders
+  // could take once it has arrived.
+  claim result >= 0
+  claim if is_useless_on_delivery(game, seat, passes) { result == 0 }
+
+  made = moves_due(game, seat, passes)
   var hand = game.hand(seat), kept = List<Fruit>()
-  moves = best_plan(held, hand, passes + sure_steps_left(game)).moves
-  for basket, fruit in held {
-    if moves.first_where(move => move.basket == basket) is some(move) and move.wait <= passes {
-      hand[move.slot].filled += 1
-    } else {
-      kept.push(fruit.after(passes + 1))
+  for at, move in made {
+    invariant hand.size == 3 and every slot in 0..3 {
+      hand[slot].card == hand_of(game, seat)[slot].card
+        and hand[slot].filled
+          == hand_of(game, seat)[slot].filled + made[..at].count(each => each.slot == slot)
     }
+
+    hand[move.slot].filled += 1
+  }
+
+  for basket, fruit in fruit_in_store(game, seat) {
+    invariant kept
+      == range_list(0, basket)
+        .filter(at => not made.any(move => move.basket == at))
+        .map(at => fruit_at(held_by(game, seat)[at], game.clock + passes + 1))
+
+    if not made.any(move => move.basket == basket) { kept.push(fruit.after(passes + 1)) }
   }
 
   bought = game.fruit_in_lot(game.lot).map(fruit => fruit.after(passes + 1))
   steps_left = sure_steps_left(game) - 1
+  prove bought == game.baskets
+    .filter(basket => basket.place == :in_lot(game.lot))
+    .map(basket => fruit_at(basket, game.clock + passes + 1))
+  prove hand.map(order => order.card) == hand_of(game, seat).map(order => order.card)
+  prove hand.map(order => order.filled) == [0, 1, 2].map(
+    slot => hand_of(game, seat)[slot].filled + made.count(move => move.slot == slot)
+  )
+  proof more_never_pays_less(
+    kept,
+    bought,
+    hand.map(order => order.card),
+    hand.map(order => order.filled),
+    steps_left,
+  )
   best_plan(kept + bought, hand, steps_left).coins - best_plan(kept, hand, steps_left).coins
 }
 

@@ -1,4 +1,4 @@
-import ./cards { Customer, OrderSize, Variety }
+import ./cards { Customer, OrderSize, Variety, deal }
 import ./fixtures { dodo, game_of, green_pair, ngowe, pass, ripe_dodo, soft_single }
 
 test "a lot is valued as it will be when delivered, and not as it is now" {
@@ -48,6 +48,33 @@ test "a new order is filled at once from what's left" {
   var game = game_of([dodo(7), dodo(7), dodo(7), dodo(7)], [ripe_dodo])
   _ = game.call([0])
   expect place_due_baskets(edit game, 0) == 32
+}
+
+// What seat 0's store can earn after this many passes, and then a sale to `buyer`.
+fn store_after_sale(take game: Game, passes: Size, buyer: Seat) -> Int? {
+  pass(edit game, passes)
+  _ = game.call([buyer]) catch _ { return none }
+  plan_for_store(game, 0).coins
+}
+
+test "a lot's worth is what really buying it adds, over letting somebody else have it" {
+  var game = Game.new(deal(each(0..10))), compared = 0
+  while not game.is_over() {
+    _ = place_due_baskets(edit game, 0)
+    for passes in 0..=game.rate {
+      if not moves_due(game, 0, passes).is_empty() { break }
+      with_lot = store_after_sale(game, passes, 0) else continue
+      without_lot = store_after_sale(game, passes, 1) else continue
+      expect lot_worth(game, 0, passes) == with_lot - without_lot
+      compared += 1
+    }
+
+    // Taking each lot free leaves fruit of many ages in the store.
+    pass(edit game, 7)
+    _ = game.call([0])
+  }
+
+  expect compared >= 18
 }
 
 type Small = Int where 0 <= it <= 18

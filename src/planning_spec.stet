@@ -1,7 +1,7 @@
 // What fruit is worth, in slow and plain terms for the claims to use. It's written from the rules
 // in README.md, and shares no code with the planner, so that one slip can't change both.
 import ./cards { Fruit, OrderCard }
-import ./game { Order }
+import ./game { Basket, Game, Order, Seat }
 import ./planning { Move }
 
 // Whether the customer would take this fruit now, or at some time in the next `steps` steps.
@@ -18,24 +18,29 @@ pub spec fn could_take(card: OrderCard, fruit: Fruit, steps: Int) -> Bool {
 
 // The most that three orders will pay for these baskets in the next `steps` steps.
 pub spec fn most_coins(baskets: [Fruit], hand: [Order], steps: Int) -> Int {
-  most_coins_from(baskets, hand, hand.map(order => order.filled), steps)
+  most_coins_from(baskets, hand.map(order => order.card), hand.map(order => order.filled), steps)
 }
 
 // The same, once the orders have had as many baskets as `filled` says. It tries the first basket
 // with no order and with each, and then does the same for the rest.
-pub spec fn most_coins_from(baskets: [Fruit], hand: [Order], filled: [Size], steps: Int) -> Int {
+pub spec fn most_coins_from(
+  baskets: [Fruit],
+  cards: [OrderCard],
+  filled: [Int],
+  steps: Int,
+) -> Int {
   decreases (baskets.size, 1)
   claim result >= 0
 
   if baskets.is_empty() { return 0 }
   max(
     max(
-      most_coins_from(baskets[1..], hand, filled, steps),
-      most_by_placing(baskets, hand, filled, steps, 0),
+      most_coins_from(baskets[1..], cards, filled, steps),
+      most_by_placing(baskets, cards, filled, steps, 0),
     ),
     max(
-      most_by_placing(baskets, hand, filled, steps, 1),
-      most_by_placing(baskets, hand, filled, steps, 2),
+      most_by_placing(baskets, cards, filled, steps, 1),
+      most_by_placing(baskets, cards, filled, steps, 2),
     ),
   )
 }
@@ -43,20 +48,20 @@ pub spec fn most_coins_from(baskets: [Fruit], hand: [Order], filled: [Size], ste
 // The most that they'll pay if the first basket goes to the order in `slot`, or 0 if it can't.
 pub spec fn most_by_placing(
   baskets: [Fruit],
-  hand: [Order],
-  filled: [Size],
+  cards: [OrderCard],
+  filled: [Int],
   steps: Int,
   slot: Size,
 ) -> Int {
   decreases (baskets.size, 0)
 
-  if baskets.is_empty() or slot >= hand.size or slot >= filled.size { return 0 }
-  card = hand[slot].card
+  if baskets.is_empty() or slot >= cards.size or slot >= filled.size { return 0 }
+  card = cards[slot]
   if filled[slot] >= card.baskets or not could_take(card, baskets[0], steps) { return 0 }
   bonus = if filled[slot] + 1 == card.baskets { card.bonus } else { 0 }
   card.pay
     + bonus
-    + most_coins_from(baskets[1..], hand, filled.with_item_at(slot, filled[slot] + 1), steps)
+    + most_coins_from(baskets[1..], cards, filled.with_item_at(slot, filled[slot] + 1), steps)
 }
 
 // Whether these moves can all be made. Each uses a different basket, at the first time that its
@@ -86,4 +91,48 @@ spec fn paid_by(moves: [Move], hand: [Order], slot: Size) -> Int {
   placed = moves.count(move => move.slot == slot)
   is_completed = placed > 0 and order.filled + placed == order.card.baskets
   placed * order.card.pay + if is_completed { order.card.bonus } else { 0 }
+}
+
+// A basket's fruit at this step of the clock. An age that's too large to hold is as good as rotten.
+pub spec fn fruit_at(basket: Basket, clock: Int) -> Fruit {
+  Fruit { variety: basket.variety, age: Size.of(clock - basket.picked_at) else 14 }
+}
+
+// The baskets that a trader holds, apart from those that have rotted.
+pub spec fn held_by(game: Game, seat: Seat) -> [Basket] {
+  game.baskets.filter(
+    basket => basket.place == :in_store(seat) and game.clock - basket.picked_at < 14
+  )
+}
+
+pub spec fn hand_of(game: Game, seat: Seat) -> [Order] {
+  hand = game.traders[seat].hand
+  [game.orders[hand[0]], game.orders[hand[1]], game.orders[hand[2]]]
+}
+
+// What the lot that's for sale adds to the most that a trader's orders will pay, if it's bought
+// after this many passes, and they make the moves in `made` while they wait. Delivery takes a step,
+// and so does each lot that follows.
+pub spec fn worth_on_delivery(game: Game, seat: Seat, passes: Int, made: [Move]) -> Int {
+  delivered_at = game.clock + passes + 1
+  later_lots = 18 - game.lot - 1
+  held = held_by(game, seat)
+  kept = range_list(0, held.size)
+    .filter(at => not made.any(move => move.basket == at))
+    .map(at => fruit_at(held[at], delivered_at))
+  bought = game.baskets
+    .filter(basket => basket.place == :in_lot(game.lot))
+    .map(basket => fruit_at(basket, delivered_at))
+  hand = hand_of(game, seat)
+  filled = [0, 1, 2].map(slot => hand[slot].filled + made.count(move => move.slot == slot))
+  cards = hand.map(order => order.card)
+  most_coins_from(kept + bought, cards, filled, later_lots)
+    - most_coins_from(kept, cards, filled, later_lots)
+}
+
+pub spec fn is_useless_on_delivery(game: Game, seat: Seat, passes: Int) -> Bool {
+  every basket in game.baskets, order in hand_of(game, seat) {
+    basket.place != :in_lot(game.lot)
+      or not could_take(order.card, fruit_at(basket, game.clock + passes + 1), 18 - game.lot - 1)
+  }
 }

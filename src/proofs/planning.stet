@@ -8,7 +8,7 @@ spec data Search { baskets: List<Fruit>, hand: List<Order>, steps: Int }
 // What the plan earns, together with the best use of the baskets from `done` on.
 spec fn Search.promise(self, plan: Plan, filled: [Size], done: Int) -> Int {
   if not (0 <= done <= @baskets.size) { return 0 }
-  plan.coins + most_coins_from(@baskets[done..], @hand, filled, @steps)
+  plan.coins + most_coins_from(@baskets[done..], @hand.map(order => order.card), filled, @steps)
 }
 
 // Whether the plan uses only the first `done` baskets, and fills and earns what it says.
@@ -84,7 +84,47 @@ proof fn stays_sound(search: Search, plan: Plan, filled: [Size], move: Move, lon
   prove can_follow(longer.moves, baskets, hand, steps)
   prove longer.coins == earnings(longer.moves, hand) by { cases move.slot }
   prove could_take(hand[move.slot].card, baskets[move.basket], steps)
-  prove most_by_placing(baskets[move.basket..], hand, filled, steps, move.slot)
-    <= most_coins_from(baskets[move.basket..], hand, filled, steps)
+  prove most_by_placing(
+    baskets[move.basket..],
+    hand.map(order => order.card),
+    filled,
+    steps,
+    move.slot,
+  ) <= most_coins_from(baskets[move.basket..], hand.map(order => order.card), filled, steps)
   prove baskets[move.basket..][1..] == baskets[move.basket + 1..]
+}
+
+// More baskets never lower what the orders will pay, and only raise it if an order could take one.
+proof fn more_never_pays_less(
+  held: [Fruit],
+  more: [Fruit],
+  cards: [OrderCard],
+  filled: [Int],
+  steps: Int,
+) {
+  decreases held.size + more.size
+
+  spec without = most_coins_from(held, cards, filled, steps)
+  claim most_coins_from(held + more, cards, filled, steps) >= without
+  claim if every fruit in more, card in cards { not could_take(card, fruit, steps) } {
+    most_coins_from(held + more, cards, filled, steps) == without
+  }
+
+  if held.size > 0 {
+    prove (held + more)[1..] == held[1..] + more
+    more_never_pays_less(held[1..], more, cards, filled, steps)
+    if filled.size > 0 {
+      more_never_pays_less(held[1..], more, cards, filled.with_item_at(0, filled[0] + 1), steps)
+    }
+
+    if filled.size > 1 {
+      more_never_pays_less(held[1..], more, cards, filled.with_item_at(1, filled[1] + 1), steps)
+    }
+
+    if filled.size > 2 {
+      more_never_pays_less(held[1..], more, cards, filled.with_item_at(2, filled[2] + 1), steps)
+    }
+  } else if more.size > 0 {
+    more_never_pays_less(held, more[1..], cards, filled, steps)
+  }
 }
