@@ -111,7 +111,6 @@ proof fn more_never_pays_less(
   }
 
   if held.size > 0 {
-    prove (held + more)[1..] == held[1..] + more
     more_never_pays_less(held[1..], more, cards, filled, steps)
     if filled.size > 0 {
       more_never_pays_less(held[1..], more, cards, filled.with_item_at(0, filled[0] + 1), steps)
