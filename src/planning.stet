@@ -5,8 +5,8 @@ part proofs/planning
 import ./cards { Fruit, OrderCard, lot_count }
 import ./game { Game, Order, Seat, Slot, hand_size }
 import ./planning_spec {
-  is_useless_on_delivery, fruit_at, hand_of, held_by, worth_on_delivery, can_follow, could_take,
-  earnings, most_by_placing, most_coins, most_coins_from,
+  only_changes, is_useless_on_delivery, fruit_at, hand_of, held_by, worth_on_delivery, can_follow,
+  could_take, earnings, most_by_placing, most_coins, most_coins_from,
 }
 
 // Place the basket at position `basket` with the order in `slot`, `wait` steps from now.
@@ -99,6 +99,22 @@ pub fn plan_for_store(game: Game, seat: Seat) -> Plan {
   best_plan(fruit_in_store(game, seat), game.hand(seat), sure_steps_left(game))
 }
 
+// Whether the plan for a trader's store has no basket to place at this step.
+pub spec fn has_nothing_due(game: Game, seat: Seat) -> Bool {
+  plan_waits(
+    held_by(game, seat).map(basket => fruit_at(basket, game.clock)),
+    hand_of(game, seat),
+    18 - game.lot,
+  )
+}
+
+spec fn plan_waits(baskets: [Fruit], hand: [Order], steps: Size) -> Bool {
+  opaque
+  if best_plan(baskets, hand, steps) returns plan {
+    every move in plan.moves { move.wait > 0 }
+  }
+}
+
 // Until a lot arrives, a trader can't count on it, and so follows their best plan without it. These
 // are the moves that they'd make now and during this many passes.
 pub fn moves_due(game: Game, seat: Seat, passes: Size = 0) -> List<Move> {
@@ -111,6 +127,8 @@ pub fn moves_due(game: Game, seat: Seat, passes: Size = 0) -> List<Move> {
       and result == moves.filter(move => move.wait <= passes)
   }
 
+  claim if passes == 0 { result.is_empty() == has_nothing_due(game, seat) }
+
   plan = best_plan(fruit_in_store(game, seat), game.hand(seat), passes + sure_steps_left(game))
   plan.moves.filter(move => move.wait <= passes)
 }
@@ -121,6 +139,9 @@ pub fn lot_worth(game: Game, seat: Seat, passes: Size = 0) -> Int {
   require not game.is_over()
 
   claim result == worth_on_delivery(game, seat, passes, moves_due(game, seat, passes))
+  claim if passes == 0 and has_nothing_due(game, seat) {
+    result == worth_on_delivery(game, seat, 0, [])
+  }
 
   // A lot never counts against a trader, and they see no value in one that none of their orders
   // could take once it has arrived.
@@ -170,8 +191,14 @@ pub fn lot_worth(game: Game, seat: Seat, passes: Size = 0) -> Int {
 // Places each basket that the best plan would place now, and returns what they earned. It plans
 // again after each, since a completed order brings a new one.
 pub fn place_due_baskets(edit game: Game, seat: Seat) -> Int {
+  claim has_nothing_due(game, seat)
+  claim game.traders[seat].coins == (old game).traders[seat].coins + result and result >= 0
+  claim only_changes(old game, game, seat)
+
   var earned = 0
-  while plan_for_store(game, seat).moves.first_where(move => move.wait == 0) is some(move) {
+  while moves_due(game, seat).first() is some(move) {
+    invariant only_changes(old game, game, seat)
+
     earned += game.place(seat, game.store(seat)[move.basket], move.slot) catch refusal {
       panic("a planned move was refused: {refusal}")
     }

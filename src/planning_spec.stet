@@ -136,3 +136,16 @@ pub spec fn is_useless_on_delivery(game: Game, seat: Seat, passes: Int) -> Bool 
       or not could_take(order.card, fruit_at(basket, game.clock + passes + 1), 18 - game.lot - 1)
   }
 }
+
+// Whether the auction and all the other traders are just as they were.
+pub spec fn only_changes(before: Game, after: Game, seat: Seat) -> Bool {
+  after.clock == before.clock
+    and after.lot == before.lot
+    and after.rate == before.rate
+    and every other: Seat {
+      other == seat
+        or (after.traders[other] == before.traders[other]
+          and hand_of(after, other) == hand_of(before, other)
+          and held_by(after, other) == held_by(before, other))
+    }
+}

@@ -1,6 +1,7 @@
 // The computer traders. They see only what's face up, and never the player's call.
 import ./game { Game, Seat, seats }
-import ./planning { lot_worth }
+import ./planning { has_nothing_due, lot_worth }
+import ./planning_spec { worth_on_delivery }
 
 // `margin` is the percentage of a lot's worth that the trader hopes to keep. One who watches the
 // table gives that up when somebody else looks ready to bid.
@@ -43,5 +44,12 @@ pub fn Rival.bids(self, game: Game) -> Bool {
 }
 
 pub fn bidders(game: Game) -> List<Seat> {
+  // The player is never among them, and none bids as much as the lot would add to their orders.
+  claim every seat in result {
+    seat != 0
+      and game.price() <= game.traders[seat].coins
+      and if has_nothing_due(game, seat) { game.price() < worth_on_delivery(game, seat, 0, []) }
+  }
+
   Rival.all.filter(rival => rival.bids(game)).map(rival => rival.seat)
 }

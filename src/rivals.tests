@@ -1,7 +1,6 @@
 import ./cards { OrderCard, deal }
 import ./fixtures { dodo, game_of, green_pair, pass, ripe_dodo, soft_single }
-import ./game { starting_coins }
-import ./planning { place_due_baskets, plan_for_store }
+import ./planning { place_due_baskets }
 
 fn first_price_bid(rival: Rival, take game: Game) -> Size? {
   while game.lot == 0 {
@@ -37,35 +36,6 @@ test "a rival with too few coins passes, however good the lot" {
   _ = game.call([1])
   expect game.traders[1].coins == 9 and lot_worth(game, 1) > 100
   expect not Rival.amina.bids(game) and Rival.baraka.bids(game)
-}
-
-fn prospects(game: Game, seat: Seat) -> Int {
-  game.traders[seat].coins + plan_for_store(game, seat).coins
-}
-
-test "a rival collects all that they valued a lot at, however the player bids" (
-  seed: Int,
-  player_bids: List<Bool>,
-) {
-  check_rivals_collect(seed, player_bids)
-}
-
-test "a rival collects what they valued in deal 15, where a kept basket was once counted on" {
-  check_rivals_collect(15, [])
-}
-
-fn check_rivals_collect(seed: Int, player_bids: [Bool]) {
-  var game = Game.new(deal(seed))
-  while not game.is_over() {
-    var calls = bidders(game), expected = seats.map(seat => prospects(game, seat))
-    if player_bids.get(game.clock) == true and game.can_afford(0) { calls.push(0) }
-    worths = seats.map(seat => lot_worth(game, seat))
-    if game.call(calls) is :sold(buyer, price) { expected[buyer] += worths[buyer] - price }
-    for seat in seats { _ = place_due_baskets(edit game, seat) }
-    for rival in Rival.all { expect prospects(game, rival.seat) >= expected[rival.seat] }
-  }
-
-  for rival in Rival.all { expect game.traders[rival.seat].coins >= starting_coins }
 }
 
 test "every rival wins some games, and so does a player who bids with care" {

@@ -1,7 +1,8 @@
 // One game as the player meets it: what they can do, how the rivals answer, and what they're told.
 import ./cards { Fruit, stage_at }
 import ./game { Game, Outcome, Seat, Slot }
-import ./planning { place_due_baskets }
+import ./planning { has_nothing_due, place_due_baskets }
+import ./planning_spec { worth_on_delivery }
 import ./rivals { Rival }
 
 pub const player: Seat = 0
@@ -20,8 +21,12 @@ pub type Sitting {
   pub readonly selected: Size = 0,
   pub readonly news: Text,
 }
+  // The rivals place each basket as soon as it falls due, as their bids suppose that they will.
+  claim every seat: Seat { seat == player or has_nothing_due(@game, seat) }
 
 pub fn Sitting.new(game: Game) -> Sitting {
+  proved require every basket in game.baskets { basket.place is :in_lot(_) }
+
   Sitting { game, news: "The first boat is in. Karibu!" }
 }
 
@@ -33,6 +38,16 @@ pub fn Sitting.bid(edit self) { @call(player_bids: true) }
 pub fn Sitting.pass(edit self) { @call(player_bids: false) }
 
 fn Sitting.call(edit self, player_bids: Bool) {
+  spec was = old self
+
+  // A rival pays less for a lot than it adds to the orders that they can still fill.
+  claim if was.phase is :bidding
+      and @phase is :after_lot(hammer)
+      and hammer.outcome is :sold(buyer, price)
+      and buyer != player {
+    price < worth_on_delivery(was.game, buyer, 0, [])
+  }
+
   if @phase is not :bidding { return }
   var bidders = rivals.bidders(@game)
   if player_bids { bidders.push(player) }
@@ -47,22 +62,36 @@ fn Sitting.call(edit self, player_bids: Bool) {
     return
   }
 
+  earnings = place_for_rivals(edit @game)
   if outcome is :price_fell {
     @news = "Everyone passes. The price falls to {@game.price()}, and the fruit ripens."
   } else {
-    fruit = before.fruit_in_lot(before.lot).map(was => was.after(1))
+    fruit = before.fruit_in_lot(before.lot).map(basket => basket.after(1))
     @phase = :after_lot(Hammer { outcome, bidders, fruit })
     @news = ""
   }
 
   rotted = before.store(player).count(id => stage_at(@game.age(id)) == :rotten)
   if rotted > 0 { @add_news("{rotted} of your baskets rotted.") }
-  for rival in Rival.all {
-    earned = place_due_baskets(edit @game, rival.seat)
-    if earned > 0 { @add_news("{rival.title} earns {earned}.") }
+  for (rival, earned) in earnings { @add_news("{rival.title} earns {earned}.") }
+  @select_useful_basket()
+}
+
+// Places the baskets that are due for each rival, and returns those who earned something by it.
+fn place_for_rivals(edit game: Game) -> List<(Rival, Int)> {
+  claim every seat: Seat { seat == player or has_nothing_due(game, seat) }
+
+  var earnings = List<(Rival, Int)>()
+  for at, rival in Rival.all {
+    invariant every seat: Seat {
+      if 1 <= seat <= at { has_nothing_due(game, seat) }
+    }
+
+    earned = place_due_baskets(edit game, rival.seat)
+    if earned > 0 { earnings.push((rival, earned)) }
   }
 
-  @select_useful_basket()
+  earnings
 }
 
 fn Sitting.add_news(edit self, sentence: Str) { @news = "{@news} {sentence}".trim() }

@@ -1,5 +1,7 @@
 import ./cards { Lot, OrderCard, deal }
 import ./fixtures { dodo, game_of, green_pair, ngowe, ripe_dodo, soft_single }
+import ./game { seats, starting_coins }
+import ./planning { lot_worth, plan_for_store }
 
 const unwanted = OrderCard { ..ripe_dodo, variety: :boribo }
 
@@ -40,6 +42,20 @@ test "a rival who buys a lot places it at once" {
   sitting.pass()
   expect sitting.phase is :after_lot(hammer) and hammer.outcome == :sold(1, 14)
   expect sitting.news == "Amina earns 19."
+}
+
+test "a rival places a basket that ripens during a round of passes" {
+  // Only Amina wants anything, and it's one Dodo.
+  var sitting = Sitting.new(game_of([dodo(0)], [unwanted, ripe_dodo] + List.filled(20, unwanted)))
+  for _ in 0..3 { sitting.pass() }
+  expect sitting.phase is :after_lot(hammer) and hammer.outcome == :sold(1, 5)
+
+  sitting.go_on()
+  for _ in 0..2 { sitting.pass() }
+  expect sitting.game.traders[1].coins == 25
+  sitting.pass()
+  expect sitting.phase == :bidding and sitting.news.ends_with("ripens. Amina earns 8.")
+  expect sitting.game.traders[1].coins == 33
 }
 
 test "the player places the selected basket, or is told why not" {
@@ -101,5 +117,49 @@ fn act(edit sitting: Sitting, action: Action) {
       sitting.select(position)
       sitting.place_selected(slot)
     }
+  }
+}
+
+fn prospects(game: Game, seat: Seat) -> Int {
+  game.traders[seat].coins + plan_for_store(game, seat).coins
+}
+
+test "a rival collects all that they valued a lot at, however the player bids" (
+  seed: Int,
+  player_bids: List<Bool>,
+) {
+  check_rivals_collect(seed, player_bids)
+}
+
+test "a rival collects what they valued in deal 15, where a kept basket was once counted on" {
+  check_rivals_collect(15, [])
+}
+
+fn check_rivals_collect(seed: Int, player_bids: [Bool]) {
+  var sitting = Sitting.new(Game.new(deal(seed)))
+  while sitting.phase is :bidding {
+    game = sitting.game
+    var expected = seats.map(seat => prospects(game, seat))
+    if player_bids.get(game.clock) == true and game.can_afford(player) {
+      sitting.bid()
+    } else {
+      sitting.pass()
+    }
+
+    if sitting.phase is :after_lot(hammer) and hammer.outcome is :sold(buyer, price) {
+      expected[buyer] += lot_worth(game, buyer) - price
+    }
+
+    sitting.place_all()
+    for rival in Rival.all {
+      expect prospects(sitting.game, rival.seat) >= expected[rival.seat]
+    }
+
+    sitting.go_on()
+  }
+
+  expect sitting.phase == :finished
+  for rival in Rival.all {
+    expect sitting.game.traders[rival.seat].coins >= starting_coins
   }
 }
