@@ -2,7 +2,7 @@
 import ./cards { Fruit, stage_at }
 import ./game { Game, Outcome, Seat, Slot }
 import ./planning { has_nothing_due, place_due_baskets }
-import ./planning_spec { worth_on_delivery }
+import ./planning_spec { only_changes, worth_on_delivery }
 import ./rivals { Rival }
 
 pub const player: Seat = 0
@@ -23,8 +23,15 @@ pub type Sitting {
 }
   // The rivals place each basket as soon as it falls due, as their bids suppose that they will.
   claim every seat: Seat { seat == player or has_nothing_due(@game, seat) }
+  // The bidding stops after the last lot, the results never come before it, and then they stand.
+  claim if @phase is :bidding { not @game.is_over() }
+  claim if @phase is :finished { @game.is_over() }
+  claim every method {
+    if (old self).phase is :finished { @phase is :finished and @game == (old self).game }
+  }
 
 pub fn Sitting.new(game: Game) -> Sitting {
+  proved require not game.is_over()
   proved require every basket in game.baskets { basket.place is :in_lot(_) }
 
   Sitting { game, news: "The first boat is in. Karibu!" }
@@ -39,6 +46,29 @@ pub fn Sitting.pass(edit self) { @call(player_bids: false) }
 
 fn Sitting.call(edit self, player_bids: Bool) {
   spec was = old self
+
+  // A turn is played just when bidding is open, and the player passes or can cover their bid.
+  claim if was.phase is :bidding and (not player_bids or was.game.can_afford(player)) {
+    @game.clock == was.game.clock + 1
+      and (@phase is :bidding) == (@game.lot == was.game.lot)
+      and @phase is not :finished
+      and (not player_bids or (@phase is :after_lot(hammer) and hammer.bidders.has(player)))
+  } else {
+    @game == was.game and @phase == was.phase
+  }
+
+  // The player's coins change only when they buy, and nothing is placed for them.
+  claim @game.traders[player].hand == was.game.traders[player].hand
+  claim if was.phase is :bidding
+      and @phase is :after_lot(hammer)
+      and hammer.outcome is :sold(buyer, price)
+      and buyer == player {
+    player_bids
+      and price == was.game.price()
+      and @game.traders[player].coins == was.game.traders[player].coins - price
+  } else {
+    @game.traders[player].coins == was.game.traders[player].coins
+  }
 
   // A rival pays less for a lot than it adds to the orders that they can still fill.
   claim if was.phase is :bidding
@@ -80,6 +110,8 @@ fn Sitting.call(edit self, player_bids: Bool) {
 // Places the baskets that are due for each rival, and returns those who earned something by it.
 fn place_for_rivals(edit game: Game) -> List<(Rival, Int)> {
   claim every seat: Seat { seat == player or has_nothing_due(game, seat) }
+  claim game.clock == (old game).clock and game.lot == (old game).lot
+  claim game.traders[player] == (old game).traders[player]
 
   var earnings = List<(Rival, Int)>()
   for at, rival in Rival.all {
@@ -98,6 +130,13 @@ fn Sitting.add_news(edit self, sentence: Str) { @news = "{@news} {sentence}".tri
 
 // Goes on to the next lot, or to the results after the last.
 pub fn Sitting.go_on(edit self) {
+  claim @game == (old self).game
+  claim if (old self).phase is :after_lot(_) {
+    @phase is not :after_lot(_)
+  } else {
+    @phase == (old self).phase
+  }
+
   if @phase is not :after_lot(_) { return }
   @phase = if @game.is_over() { :finished } else { :bidding }
   @news = ""
@@ -115,6 +154,19 @@ fn Sitting.select_useful_basket(edit self) {
 }
 
 pub fn Sitting.place_selected(edit self, slot: Slot) {
+  spec was = old self
+
+  // Until the player ends the game, the chosen basket is placed if the order will take it.
+  claim if was.phase is not :finished
+      and was.game.store(player).get(was.selected) is some(id)
+      and was.game.hand(player)[slot].card.accepts(was.game.baskets[id].variety, was.game.age(id)) {
+    @game.baskets[id].place == :in_order(was.game.traders[player].hand[slot])
+  } else {
+    @game == was.game
+  }
+
+  claim only_changes(was.game, @game, player) and @phase == was.phase
+
   if @phase is :finished { return }
   id = @game.store(player).get(@selected) else {
     @news = "You have no basket to place."
@@ -141,6 +193,10 @@ pub fn Sitting.place_selected(edit self, slot: Slot) {
 
 // Places the player's baskets as a computer trader would.
 pub fn Sitting.place_all(edit self) {
+  // Placing is open until the player ends the game, and takes no time.
+  claim @phase is :finished or has_nothing_due(@game, player)
+  claim only_changes((old self).game, @game, player) and @phase == (old self).phase
+
   if @phase is :finished { return }
   held = @game.store(player).size
   earned = place_due_baskets(edit @game, player)

@@ -88,6 +88,26 @@ test "the player hears when their fruit rots" {
   expect sitting.news.ends_with("1 of your baskets rotted.")
 }
 
+test "the last lot can be placed until the player ends the game, and not after" {
+  var sitting = alone_with([ngowe(0)])
+  while sitting.game.lot < 15 {
+    sitting.pass()
+    sitting.go_on()
+  }
+
+  for _ in 0..3 {
+    sitting.go_on()
+    sitting.bid()
+  }
+
+  expect sitting.game.is_over() and sitting.game.traders[player].coins == 9
+  (action, earned) = each((Action.place_all, 27), (Action.place(2, 0), 8))
+  has_ended = each(false, true)
+  if has_ended { sitting.go_on() }
+  act(edit sitting, action)
+  expect sitting.game.traders[player].coins == if has_ended { 9 } else { 9 + earned }
+}
+
 type Action = bid | pass | go_on | place(Size, Slot) | place_all
 
 test "whatever the player does, the game can be played to a result that then stands" (
