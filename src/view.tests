@@ -1,6 +1,8 @@
 // A Session runs the view with no terminal.
-import ./cards { OrderCard }
+import ./cards { OrderCard, stage_at }
 import ./fixtures { dodo, game_of, green_pair, ngowe, ripe_dodo }
+import ./game { Basket, Order, Place, Seat, seats }
+import ./planning { lot_worth, plan_for_store }
 
 fn app_with(game: Game) -> App { App { deal_number: 7, sitting: Sitting.new(game) } }
 
@@ -151,4 +153,197 @@ test "a long list of baskets scrolls, and the last can be placed" {
   screen = screen_after(app, keys)
   expect screen.contains("Your baskets (6)") and screen.contains("▸Dodo ripe 4 left spare")
   expect screen_after(app, "{keys}1").contains("The stall pays you 8.")
+}
+
+// The tests below play whole games by the keys, and compare each panel with the game behind it.
+const names = ["You", "Amina", "Baraka", "Zawadi"]
+
+// Calls `check` with each screen of a game. The player bids late, and places only at some prices,
+// so that their store holds fruit of many ages.
+fn play_through(deal_number: u32, check: fn(Sitting, Str)) {
+  var app = new_game(deal_number), session = ui.Session.new((80, 24))
+  loop {
+    screen = render(edit session, edit app)
+    check(app.sitting, screen)
+    game = app.sitting.game
+    session.send_keys(match app.sitting.phase {
+      :bidding if game.rate <= 3 + game.lot % 3 and game.can_afford(player) => "b"
+      :bidding => if game.clock % 3 == 0 { "a " } else { " " }
+      :after_lot(_) => "\r"
+      :finished => return
+    })
+  }
+}
+
+// The lines that aren't blank in a part of the screen, with each run of spaces as one.
+fn area(screen: Str, top: Size, height: Size, left: Size, width: Size) -> List<Text> {
+  var found = List<Text>()
+  for row in screen.lines()[top..top + height] {
+    var text = ""
+    for column, char in row.char_list() {
+      if left <= column < left + width { text.push_char(char) }
+    }
+
+    if not text.is_blank() { found.push(text.words().list().join(" ")) }
+  }
+
+  found
+}
+
+fn baskets_at(game: Game, place: Place) -> List<Basket> {
+  game.baskets.filter(basket => basket.place == place)
+}
+
+fn unrotted(game: Game, seat: Seat) -> List<Basket> {
+  baskets_at(game, :in_store(seat)).filter(basket => game.clock - basket.picked_at < 14)
+}
+
+fn fruit_text(basket: Basket, clock: Int) -> Text {
+  "{basket.variety.title} {stage_at(clock - basket.picked_at).name}"
+}
+
+fn lot_text(game: Game, lot: Size) -> List<Text> {
+  baskets_at(game, :in_lot(lot)).map(basket => fruit_text(basket, game.clock))
+}
+
+fn order_text(order: Order) -> Text {
+  marks = "●".repeat(order.filled) + "○".repeat(order.card.baskets - order.filled)
+  "{order.card.customer.wants.name} {order.card.variety?.title else "any"} {marks}"
+}
+
+test "the title bar counts the boats and lots, and has the player's coins" {
+  var lots_gone = 0
+  play_through(u32(each(0..3)), (sitting, screen) => {
+    lot = min(lots_gone, 17)
+    progress = "Boat {lot / 3 + 1} of 6, lot {lot % 3 + 1} of 3"
+    purse = sitting.game.traders[player].coins.with_noun("coin", "coins")
+    expect area(screen, 0, 1, 0, 80) == ["MANGOES ON THE QUAY {progress} You have {purse}"]
+    if sitting.phase is :after_lot(_) { lots_gone += 1 }
+  })
+
+  expect lots_gone == 18
+}
+
+test "each column of the sale has the price, fruit, worth and profit of buying then" {
+  play_through(u32(each(0..3)), (sitting, screen) => if sitting.phase is :bidding {
+    game = sitting.game
+    on_sale = baskets_at(game, :in_lot(game.lot))
+    expect area(screen, 3, 4, 1, 11) == on_sale.map(basket => "{basket.variety.title}")
+    expect screen.contains("b bid {game.rate * on_sale.size} ")
+    for passes in 0..5 {
+      shown = area(screen, 2, 7, 12 + 7 * passes, 7)
+      if passes > game.rate {
+        expect shown.is_empty()
+        continue
+      }
+
+      price = (game.rate - passes) * on_sale.size
+      worth = lot_worth(game, player, passes)
+      profit = if worth > price { "+{worth - price}" } else { "{worth - price}" }
+      var column: List<Text> = [if passes == 0 { "▸ {price}" } else { "{price}" }]
+      for basket in on_sale {
+        column.push(stage_at(game.clock + passes + 1 - basket.picked_at).name)
+      }
+
+      column.push("{worth}")
+      column.push(if price > game.traders[player].coins { "short" } else { profit })
+      expect shown == column
+    }
+  })
+}
+
+test "a lot that has gone is shown as it was delivered, with its buyer and its price" {
+  var before: Game? = none
+  play_through(u32(each(0..3)), (sitting, screen) => {
+    game = sitting.game
+    if sitting.phase is :after_lot(_) and before is some(was) {
+      gone = baskets_at(was, :in_lot(was.lot))
+      price = (was.rate * gone.size).with_noun("coin", "coins")
+      verdict = match game.traders.find_where(trader => trader.last_bought_at == game.clock) {
+        some(0) => "You buy the lot for {price}."
+        some(buyer) => "{names[buyer]} buys the lot for {price}."
+        none => "Nobody wants it, so the crows get it."
+      }
+
+      expect area(screen, 2, 1 + gone.size, 1, 47)
+        == [verdict] + gone.map(basket => fruit_text(basket, game.clock))
+    }
+
+    before = game
+  })
+}
+
+test "the quay shows the next two lots, or else whether another boat is coming" {
+  play_through(u32(each(0..3)), (sitting, screen) => if sitting.phase is not :finished {
+    game = sitting.game
+    next = if sitting.phase is :bidding { game.lot + 1 } else { game.lot }
+    waiting = min(game.lot / 3 * 3 + 3, 18) - next
+    expect screen.contains("Ripening on the quay") == (waiting > 0)
+    expect screen.contains("Another boat is coming.") == (waiting == 0 and next < 18)
+    expect screen.contains("No more boats today.") == (next == 18)
+    if waiting > 0 {
+      expect area(screen, 2, 7, 50, 14) == ["Next"] + lot_text(game, next)
+      expect area(screen, 2, 7, 65, 14)
+        == if waiting > 1 { ["Then"] + lot_text(game, next + 1) } else { [] }
+    }
+  })
+}
+
+test "each rival's row has their own coins, baskets and orders, under the queue" {
+  play_through(u32(each(0..6)), (sitting, screen) => if sitting.phase is not :finished {
+    game = sitting.game
+    expect screen.contains("for ties: {game.queue().map(seat => names[seat]).join(" > ")} ")
+    expect area(screen, 11, 3, 1, 78) == seats[1..].map(seat => {
+      trader = game.traders[seat]
+      orders = trader.hand[..].map(id => order_text(game.orders[id])).join(" ")
+      "{names[seat]} {trader.coins}c {unrotted(game, seat).size} held {orders}"
+    })
+  })
+}
+
+test "the player sees their own orders with the pay, and their baskets with the plan" {
+  play_through(u32(each(0..3)), (sitting, screen) => if sitting.phase is not :finished {
+    game = sitting.game
+    for slot, id in game.traders[player].hand {
+      order = game.orders[id]
+      pay = "{order.card.pay}" + if order.card.baskets > 1 { " +{order.card.bonus}" } else { "" }
+      expect area(screen, 17 + slot, 1, 1, 39)
+        == ["{slot + 1} {order.card.customer.title} {order_text(order)} {pay}"]
+    }
+
+    held = unrotted(game, player)
+    var rows = List<Text>(), moves = plan_for_store(game, player).moves
+    for position, basket in held {
+      age = game.clock - basket.picked_at
+      steps_left = (if age < 6 { 6 } else if age < 10 { 10 } else { 14 }) - age
+      advice = match moves.first_where(move => move.basket == position) {
+        some(move) if move.wait == 0 => "order {move.slot + 1} now!"
+        some(move) => "order {move.slot + 1} in {move.wait}"
+        none => "spare"
+      }
+
+      marker = if position == sitting.selected { "▸" } else { "" }
+      rows.push("{marker}{fruit_text(basket, game.clock)} {steps_left} left {advice}")
+    }
+
+    // A longer list scrolls, and has a test of its own.
+    expect screen.contains("Your baskets ({held.size})")
+    if 1 <= held.size <= 4 { expect area(screen, 16, 4, 42, 37) == rows }
+  })
+}
+
+test "the results have each trader's own coins, richest first, and name the richest" {
+  play_through(u32(each(0..6)), (sitting, screen) => if sitting.phase is :finished {
+    purses = sitting.game.traders[..].map(trader => trader.coins)
+    most = purses.max() else panic("there are four traders")
+    expect area(screen, 9, 7, 0, 80) == seats.sorted_by(seat => -purses[seat]).map(seat => {
+      row = "{names[seat]} {"█".repeat(40 * purses[seat] / most)} {purses[seat].with_noun("coin", "coins")}"
+      row.words().list().join(" ")
+    })
+
+    verdict = area(screen, 7, 1, 0, 80)[0]
+    for seat in seats {
+      expect verdict.contains(names[seat]) == (purses[seat] == most)
+    }
+  })
 }
