@@ -39,7 +39,7 @@ fn rivals_panel(game: Game) {
     () => for rival in Rival.all {
       coins = "{game.traders[rival.seat].coins}".pad_start(3)
       held = "{game.store(rival.seat).size}".pad_start(2)
-      var row: List<Run> = [run(rival.title.pad_end(6), bold), run("{coins}c {held} held")]
+      var row: List<Run> = [run(rival.title.pad_end(7), bold), run("{coins}c {held} held")]
       for order in game.hand(rival.seat) { row += [run(" ")] + order_runs(order) }
       line(row)
     },

@@ -53,6 +53,13 @@ test "everyone's orders are face up" {
   expect screen.contains("1 Exporter green any ○○ 8 +3")
 }
 
+test "100 coins or more don't run into a rival's name, or push their orders off the row" {
+  triple = OrderCard { ..green_pair, variety: :boribo, baskets: 3 }
+  orders = [triple, triple, OrderCard { ..ripe_dodo, pay: 90 }] + List.filled(20, triple)
+  screen = screen_after(app_with(game_of([dodo(6)], orders)), " ")
+  expect screen.contains("Baraka 113c 0 held green Boribo ○○○ green Boribo ○○○ green Boribo ○○○ │")
+}
+
 test "each basket shows how long it keeps, and its best use" {
   screen = screen_after(app_with(game_of([ngowe(0), dodo(6), ngowe(7), ngowe(6)])), "b")
   expect screen.contains("▸Ngowe green 5 left order 1 now!")
