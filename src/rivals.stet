@@ -51,5 +51,7 @@ pub fn bidders(game: Game) -> List<Seat> {
       and if has_nothing_due(game, seat) { game.price() < worth_on_delivery(game, seat, 0, []) }
   }
 
+  claim every rival in Rival.all { result.has(rival.seat) == rival.bids(game) }
+
   Rival.all.filter(rival => rival.bids(game)).map(rival => rival.seat)
 }

@@ -1,5 +1,5 @@
 import ./cards { OrderCard, deal }
-import ./fixtures { dodo, game_of, green_pair, pass, ripe_dodo, soft_single }
+import ./fixtures { dodo, game_of, green_pair, ngowe, pass, ripe_dodo, soft_single }
 import ./planning { place_due_baskets }
 
 fn first_price_bid(rival: Rival, take game: Game) -> Size? {
@@ -20,6 +20,27 @@ test "Zawadi waits for a bargain, unless somebody else wants the lot" {
   other = OrderCard { ..ripe_dodo, variety: :ngowe }
   expect first_price_bid(:zawadi, game_of([dodo(0)], [other, other, other, ripe_dodo])) == 3
   expect first_price_bid(:zawadi, game_of([dodo(0)], [ripe_dodo, other, other, ripe_dodo])) == 4
+}
+
+test "Zawadi isn't hurried by somebody who wants the lot but can't pay for it" {
+  (price, hurries) = each((28, false), (0, true))
+  other = OrderCard { ..ripe_dodo, variety: :boribo }
+  rich_order = OrderCard { ..ripe_dodo, baskets: 3, pay: 50 }
+  var game = game_of(
+    [dodo(0), ngowe(0), ngowe(0), ngowe(0)],
+    [rich_order, other, other, OrderCard { ..ripe_dodo, pay: 60 }],
+  )
+  pass(edit game, 7 - price / 4)
+  _ = game.call([0])
+  expect game.traders[0].coins == 30 - price and Rival.zawadi.bids(game) == hurries
+}
+
+test "a rival goes on waiting while a step costs no more than it saves" {
+  // After a step, the basket would go to the stall for a coin less, and would cost a coin less.
+  hands = [green_pair, OrderCard { ..ripe_dodo, pay: 7 }, soft_single].flat_map(
+    card => List.filled(4, card)
+  )
+  expect first_price_bid(:baraka, game_of([dodo(4)], hands)) == 3
 }
 
 test "a rival bids at the last price at which the fruit would arrive green" {

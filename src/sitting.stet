@@ -78,6 +78,13 @@ fn Sitting.call(edit self, player_bids: Bool) {
     price < worth_on_delivery(was.game, buyer, 0, [])
   }
 
+  // Nor do they just refuse everything: a lot is only thrown out if it would add nothing for them.
+  claim if was.phase is :bidding and @phase is :after_lot(hammer) and hammer.outcome is :unsold {
+    every seat: Seat {
+      seat == player or worth_on_delivery(was.game, seat, 0, []) == 0
+    }
+  }
+
   if @phase is not :bidding { return }
   var bidders = rivals.bidders(@game)
   if player_bids { bidders.push(player) }
