@@ -44,6 +44,14 @@ test "--deal plays that deal, to its results" {
   expect main() == 0 and Stdout.out.contains("--deal 42")
 }
 
+test "without --deal, it plays a random one" {
+  run_as_written()
+  Random.below.answer_next(31415)
+  Stdin.after(1s, "\r" + "        \r".repeat(18))
+  Stdin.after(2s, "q")
+  expect main() == 0 and Stdout.out.contains("--deal 31415")
+}
+
 test "a deal that isn't a number in range is refused" {
   run_as_written()
   Env.arguments = ["--deal", each("mango", "-1", "4294967296")]

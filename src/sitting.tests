@@ -44,6 +44,15 @@ test "a rival who buys a lot places it at once" {
   expect sitting.news == "Amina earns 19."
 }
 
+test "the news names the rival who earned" {
+  rival = each(Rival.all)
+  var orders = List.filled(20, unwanted)
+  orders[rival.seat] = green_pair
+  var sitting = Sitting.new(game_of([dodo(4), dodo(4)], orders))
+  sitting.pass()
+  expect sitting.news == "{rival.title} earns 19."
+}
+
 test "a rival places a basket that ripens during a round of passes" {
   // Only Amina wants anything, and it's one Dodo.
   var sitting = Sitting.new(game_of([dodo(0)], [unwanted, ripe_dodo] + List.filled(20, unwanted)))
@@ -71,6 +80,15 @@ test "the player places the selected basket, or is told why not" {
   expect sitting.selected == 0 and sitting.game.store(player) == [0]
 }
 
+test "the player hears of the bonus and the new card only with an order's last basket" {
+  var sitting = alone_with([ngowe(0), ngowe(0)])
+  sitting.bid()
+  sitting.place_selected(0)
+  expect sitting.news == "The exporter pays you 8."
+  sitting.place_selected(0)
+  expect sitting.news == "The exporter pays you 11. That order is complete, and you draw another."
+}
+
 test "the player can place everything that's due" {
   var sitting = alone_with([ngowe(0), ngowe(0), ngowe(6)])
   sitting.bid()
@@ -81,11 +99,12 @@ test "the player can place everything that's due" {
 }
 
 test "the player hears when their fruit rots" {
-  var sitting = alone_with([ngowe(12)])
+  rotting = each(1, 2)
+  var sitting = alone_with(List.filled(rotting, ngowe(12)) + [ngowe(11)])
   sitting.bid()
   sitting.go_on()
   sitting.pass()
-  expect sitting.news.ends_with("1 of your baskets rotted.")
+  expect sitting.news.ends_with(" {rotting} of your baskets rotted.")
 }
 
 test "the last lot can be placed until the player ends the game, and not after" {

@@ -75,6 +75,16 @@ test "the arrows choose a basket, a digit places it, and a places the rest" {
   expect screen_after(app, "b{down}2a").contains("You have 36 coins")
 }
 
+test "each digit places the basket with the order of that number" {
+  (key, age, news) = each(
+    ("1", 0, "The exporter pays you 8."),
+    ("2", 6, "The stall pays you 8."),
+    ("3", 10, "The juicer pays you 4."),
+  )
+
+  expect screen_after(app_with(game_of([dodo(age)])), "b{key}").contains(news)
+}
+
 test "the player is told when a rival was ahead in the queue" {
   screen = screen_after(app_with(game_of([dodo(0)], [green_pair])), "b\r b")
   expect screen.contains("Zawadi buys the lot for 6 coins.") and screen.contains("You bid too")
@@ -105,13 +115,29 @@ test "the results name the winner, or all who tie" {
   expect screen_after(won, "ba\r" + pass_lot.repeat(17)).contains("You win.")
 }
 
+test "Enter says that it will end the game, after the last lot alone" {
+  expect screen_after(idle_game(), pass_lot.repeat(16) + "b").contains("enter next lot")
+  expect screen_after(idle_game(), pass_lot.repeat(17) + "b").contains("enter end the game")
+}
+
+test "reading the rules, or thinking of quitting, leaves the game as it was" {
+  detour = each("?b a1\r", "?\r", "??", "qb a1\rn")
+  expect screen_after(idle_game(), " b\r {detour}") == screen_after(idle_game(), " b\r ")
+}
+
+test "a game has the cards of the deal number that it's given" {
+  number = each(0, 5, 4_294_967_295)
+  expect App.new(u32(number)).sitting.game == Game.new(deal(number))
+}
+
 test "n starts the next deal, but only after the results" {
   expect screen_after(idle_game(), pass_lot.repeat(18) + "n") == screen_after(App.new(8), "\r")
   expect screen_after(idle_game(), "bn") == screen_after(idle_game(), "b")
 }
 
 test "quitting a game that has begun needs a y" {
-  (keys, quits) = each(("q", true), (" q", false), (" qy", true), (" qny", false))
+  (keys, quits) =
+    each(("q", true), (" q", false), (" qy", true), (" qny", false), ("b\r  q", false))
   var app = idle_game(), session = ui.Session.new((80, 24))
   session.send_keys(keys)
   _ = render(edit session, edit app)
