@@ -5,8 +5,9 @@ part proofs/planning
 import ./cards { Fruit, OrderCard, lot_count }
 import ./game { Game, Order, Seat, Slot, hand_size }
 import ./planning_spec {
-  only_changes, is_useless_on_delivery, fruit_at, hand_of, held_by, worth_on_delivery, can_follow,
-  could_take, earnings, most_by_placing, most_coins, most_coins_from,
+  can_follow, could_take, earnings, filled_after, fruit_at, hand_of, held_by,
+  is_useless_on_delivery, kept_after, most_by_placing, most_coins, most_coins_from, on_sale,
+  only_changes, worth_on_delivery,
 }
 
 // Place the basket at position `basket` with the order in `slot`, `wait` steps from now.
@@ -149,43 +150,51 @@ pub fn lot_worth(game: Game, seat: Seat, passes: Size = 0) -> Int {
   claim if is_useless_on_delivery(game, seat, passes) { result == 0 }
 
   made = moves_due(game, seat, passes)
-  var hand = game.hand(seat), kept = List<Fruit>()
+  hand = hand_after(game.hand(seat), made)
+  kept = fruit_kept(game, seat, made, passes + 1)
+  bought = game.fruit_in_lot(game.lot).map(fruit => fruit.after(passes + 1))
+  steps_left = sure_steps_left(game) - 1
+
+  spec cards = hand.map(order => order.card)
+  prove bought == on_sale(game, game.clock + passes + 1)
+  proof more_never_pays_less(kept, bought, cards, hand.map(order => order.filled), steps_left)
+  best_plan(kept + bought, hand, steps_left).coins - best_plan(kept, hand, steps_left).coins
+}
+
+fn hand_after(hand: [Order], made: [Move]) -> List<Order> {
+  require hand.size == hand_size
+
+  claim result.map(order => order.card) == hand.map(order => order.card)
+  claim result.map(order => order.filled) == filled_after(hand, made)
+
+  var after = copy hand
   for at, move in made {
-    invariant hand.size == 3 and every slot in 0..3 {
-      hand[slot].card == hand_of(game, seat)[slot].card
-        and hand[slot].filled
-          == hand_of(game, seat)[slot].filled + made[..at].count(each => each.slot == slot)
+    invariant after.size == hand_size and every slot, order in after {
+      order.card == hand[slot].card and order.filled == filled_after(hand, made[..at])[slot]
     }
 
-    hand[move.slot].filled += 1
+    after[move.slot].filled += 1
   }
 
+  after
+}
+
+// The fruit that these moves leave in a trader's store, as it will be after this many steps.
+fn fruit_kept(game: Game, seat: Seat, made: [Move], steps: Size) -> List<Fruit> {
+  spec held = held_by(game, seat)
+  claim result == kept_after(held, made, game.clock + steps)
+
+  var kept = List<Fruit>()
   for basket, fruit in fruit_in_store(game, seat) {
     invariant kept
       == range_list(0, basket)
         .filter(at => not made.any(move => move.basket == at))
-        .map(at => fruit_at(held_by(game, seat)[at], game.clock + passes + 1))
+        .map(at => fruit_at(held[at], game.clock + steps))
 
-    if not made.any(move => move.basket == basket) { kept.push(fruit.after(passes + 1)) }
+    if not made.any(move => move.basket == basket) { kept.push(fruit.after(steps)) }
   }
 
-  bought = game.fruit_in_lot(game.lot).map(fruit => fruit.after(passes + 1))
-  steps_left = sure_steps_left(game) - 1
-  prove bought == game.baskets
-    .filter(basket => basket.place == :in_lot(game.lot))
-    .map(basket => fruit_at(basket, game.clock + passes + 1))
-  prove hand.map(order => order.card) == hand_of(game, seat).map(order => order.card)
-  prove hand.map(order => order.filled) == [0, 1, 2].map(
-    slot => hand_of(game, seat)[slot].filled + made.count(move => move.slot == slot)
-  )
-  proof more_never_pays_less(
-    kept,
-    bought,
-    hand.map(order => order.card),
-    hand.map(order => order.filled),
-    steps_left,
-  )
-  best_plan(kept + bought, hand, steps_left).coins - best_plan(kept, hand, steps_left).coins
+  kept
 }
 
 // Places each basket that the best plan would place now, and returns what they earned. It plans

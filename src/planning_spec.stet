@@ -110,26 +110,40 @@ pub spec fn hand_of(game: Game, seat: Seat) -> [Order] {
   [game.orders[hand[0]], game.orders[hand[1]], game.orders[hand[2]]]
 }
 
+// The fruit in the lot that's for sale, as it will be at this step of the clock.
+pub spec fn on_sale(game: Game, clock: Int) -> [Fruit] {
+  game.baskets
+    .filter(basket => basket.place == :in_lot(game.lot))
+    .map(basket => fruit_at(basket, clock))
+}
+
+// The fruit that these moves don't place, as it will be at this step of the clock.
+pub spec fn kept_after(held: [Basket], made: [Move], clock: Int) -> [Fruit] {
+  range_list(0, held.size)
+    .filter(at => not made.any(move => move.basket == at))
+    .map(at => fruit_at(held[at], clock))
+}
+
+// How many baskets each order has had, once these moves are made.
+pub spec fn filled_after(hand: [Order], made: [Move]) -> [Int] {
+  range_list(0, hand.size).map(slot => hand[slot].filled + made.count(move => move.slot == slot))
+}
+
 // What the lot that's for sale adds to the most that a trader's orders will pay, if it's bought
 // after this many passes, and they make the moves in `made` while they wait. Delivery takes a step,
 // and so does each lot that follows.
 pub spec fn worth_on_delivery(game: Game, seat: Seat, passes: Int, made: [Move]) -> Int {
   delivered_at = game.clock + passes + 1
   later_lots = 18 - game.lot - 1
-  held = held_by(game, seat)
-  kept = range_list(0, held.size)
-    .filter(at => not made.any(move => move.basket == at))
-    .map(at => fruit_at(held[at], delivered_at))
-  bought = game.baskets
-    .filter(basket => basket.place == :in_lot(game.lot))
-    .map(basket => fruit_at(basket, delivered_at))
-  hand = hand_of(game, seat)
-  filled = [0, 1, 2].map(slot => hand[slot].filled + made.count(move => move.slot == slot))
-  cards = hand.map(order => order.card)
+  kept = kept_after(held_by(game, seat), made, delivered_at)
+  bought = on_sale(game, delivered_at)
+  cards = hand_of(game, seat).map(order => order.card)
+  filled = filled_after(hand_of(game, seat), made)
   most_coins_from(kept + bought, cards, filled, later_lots)
     - most_coins_from(kept, cards, filled, later_lots)
 }
 
+// Whether none of a trader's orders would take any of the lot, from its delivery to the last lot.
 pub spec fn is_useless_on_delivery(game: Game, seat: Seat, passes: Int) -> Bool {
   every basket in game.baskets, order in hand_of(game, seat) {
     basket.place != :in_lot(game.lot)
