@@ -168,14 +168,7 @@ fn hand_after(hand: [Order], made: [Move]) -> List<Order> {
   claim result.map(order => order.filled) == filled_after(hand, made)
 
   var after = copy hand
-  for at, move in made {
-    invariant after.size == hand_size and every slot, order in after {
-      order.card == hand[slot].card and order.filled == filled_after(hand, made[..at])[slot]
-    }
-
-    after[move.slot].filled += 1
-  }
-
+  for move in made { after[move.slot].filled += 1 }
   after
 }
 
