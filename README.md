@@ -44,22 +44,50 @@ value a lot in the same way, by their own orders. Amina settles for a modest pro
 out for more, and Zawadi waits for a bargain unless she sees that somebody else is tempted.
 
 ## What's proved
+The auction:
 - A bid is refused just when it's for more coins than the bidder holds, or the auction is over.
   Nobody is ever in debt. The lot goes to the bidder who has waited longest, who alone pays, and pays
   the price that was called.
 - Every basket's age is read from one clock, which moves one step at each call of the price. When
   everyone passes, the price falls one step, or a lot that was already free is thrown out.
+- Each boat unloads just the lots that were dealt for it, as soon as the quay is clear. A lot has
+  three or four baskets, which land green or ripe.
+- The bidding stops after the 18th lot. The results never come before that, and nothing changes
+  them. The winners are just those whom nobody is richer than.
+
+The orders:
+- Every card that's dealt pays what the table above says, and a bonus of 3 for each basket after its
+  first. How many there are of each card is only tested.
 - A basket fills at most one order and stays there, and no order takes more than it asks for.
 - A basket can be placed just when it's in its owner's store and the order wants its ripeness and
   variety. That pays its owner what the card says, and nobody else.
-- A computer trader only bids a price that they can pay, and that's less than the worth they've
-  worked out. Working it out is only tested.
-- The winners are just those whom nobody is richer than.
+- An order leaves a hand just when it's complete, and the next card of the deck takes its place. The
+  deck starts again when it runs out.
+- You can place baskets until you end the game, even after the last lot. A call of the price changes
+  your coins only if you bid and get the lot.
+
+A lot's worth, and the computer traders:
+- The plan for a trader's baskets can be followed, and no way of sharing them among the orders in
+  hand pays more. It counts on one step of ripening for each lot that's left.
+- A lot's worth is the most that those orders would pay with the lot, as it will be when delivered,
+  less the most that they'd pay without it. Baskets that the plan places before then are taken as
+  placed. It's never negative, and it's 0 if no order could take any of the lot in time.
+- In the game that you play, the computer traders place each basket as soon as their plan calls for
+  it. One who buys a lot pays less than it's worth to them, and a lot is only thrown out if it's
+  worth nothing to all three. That they go on to collect that worth is only tested.
+
+The proofs cover calls that return, so they don't rule out a panic or an endless loop. They stop
+short of the screen and the keys. src/planning_spec.stet defines "the most" and "worth" for them.
 
 ## What's only tested
-- A lot's worth, against trying every way to share out the baskets, and by checking in whole games
-  that the computer traders really collect it.
-- The deal, that the boats unload what was dealt, and that every game reaches its results.
-- The screen and the keys, including the figures and the queue that are shown.
+- That the computer traders collect all that they valued a lot at, in whole games, and that a lot's
+  worth is what really buying it adds to a store.
+- How low a price each computer trader waits for, and that of two plans that pay the same, the
+  quicker is chosen.
+- The makeup of the deck and the lots, that a deal number gives the same cards, and that every game
+  reaches its results.
+- The screen, the news and the keys. Each panel and the results are compared with the game behind
+  them, at every turn of several whole games. That includes the queue that's shown.
 
-Indexes and arithmetic that the compiler couldn't prove safe are checked at run time.
+Indexes and arithmetic that the compiler couldn't prove safe are checked at run time, and so is that
+a planned move is accepted.

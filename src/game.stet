@@ -86,6 +86,7 @@ spec fn landing(dealt: Deal, lot: Size, clock: Size) -> [Basket] {
   })
 }
 
+// The three lots of the boat that begins with `first_lot`. There's none after the sixth.
 spec fn boatload(dealt: Deal, first_lot: Size, clock: Size) -> [Basket] {
   if first_lot >= 18 { return [] }
   landing(dealt, first_lot, clock)
@@ -97,10 +98,11 @@ pub fn Game.new(dealt: Deal) -> Game {
   claim result.dealt == dealt and result.clock == 0 and result.lot == 0 and result.rate == 7
   claim result.baskets == boatload(dealt, 0, 0)
 
-  // Everyone starts with 30 coins, and the top twelve cards are dealt around the table.
+  // Everyone starts level with 30 coins, and the top twelve cards are dealt around the table.
   claim result.orders.size == 12 and every order in result.orders { order.filled == 0 }
   claim every seat: Seat {
     result.traders[seat].coins == 30
+      and result.traders[seat].last_bought_at == 0
       and every slot: Slot { result.traders[seat].hand[slot] == seat + 4 * slot }
   }
 
