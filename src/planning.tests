@@ -44,6 +44,17 @@ test "a lot's worth doesn't count on placing a basket that has been kept back" {
   expect lot_worth(game, 0) == 4
 }
 
+test "a later price's worth counts a basket as placed, if the plan places it now" {
+  var game = game_of([dodo(2)], [green_pair, OrderCard { ..ripe_dodo, pay: 9 }, soft_single])
+  pass(edit game, 15 * 8)
+  _ = game.call([1])
+  _ = game.call([0])
+
+  // With one lot left, the held basket isn't sure to ripen, so the stall will be free for the lot.
+  expect plan_for_store(game, 0).moves == [Move { basket: 0, slot: 0, wait: 0 }]
+  expect lot_worth(game, 0, passes: 1) == 9
+}
+
 test "a new order is filled at once from what's left" {
   var game = game_of([dodo(7), dodo(7), dodo(7), dodo(7)], [ripe_dodo])
   _ = game.call([0])

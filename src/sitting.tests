@@ -174,6 +174,19 @@ test "a rival collects what they valued in deal 15, where a kept basket was once
   check_rivals_collect(15, [])
 }
 
+test "in deal 102280, Amina waits for the last lot, since a step saves more than it costs" {
+  var sitting = Sitting.new(Game.new(deal(102_280)))
+  while sitting.game.lot < 17 {
+    sitting.pass()
+    sitting.go_on()
+  }
+
+  opening = sitting.game
+  sitting.pass()
+  expect sitting.phase == :bidding
+  expect lot_worth(sitting.game, 1) - sitting.game.price() > lot_worth(opening, 1) - opening.price()
+}
+
 fn check_rivals_collect(seed: Int, player_bids: [Bool]) {
   var sitting = Sitting.new(Game.new(deal(seed)))
   while sitting.phase is :bidding {

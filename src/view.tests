@@ -31,6 +31,26 @@ test "Space passes, and the columns end at a price of nothing" {
   expect screen.contains("Price ▸ 2 1 0 │") and screen.contains("Dodo rotten rotten rotten │")
 }
 
+test "in deal 592, the last boat's lot is worth what the screen foretold for its price" {
+  var keys = ""
+  for lot in 0..16 {
+    passes = match lot {
+      4 => 2
+      9 => 5
+      15 => 3
+      else => 8
+    }
+
+    keys.add("a ".repeat(passes) + "aba\r")
+  }
+
+  early = screen_after(new_game(592), keys)
+  later = screen_after(new_game(592), keys + "a ".repeat(3))
+  expect early.contains("Price ▸ 21 18 15 12 9") and later.contains("Price ▸ 12 9")
+  expect later.contains("Worth 7 7 ")
+  expect early.contains("Worth 11 11 11 7 7")
+}
+
 test "b bids, and Enter goes on to the next lot" {
   app = app_with(game_of([dodo(4), dodo(4)], [green_pair]))
   screen = screen_after(app, "b")
