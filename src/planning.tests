@@ -1,5 +1,6 @@
-import ./cards { Customer, OrderSize, Variety, deal }
+import ./cards { Customer, Deal, OrderSize, Variety, deal }
 import ./fixtures { dodo, game_of, green_pair, ngowe, pass, ripe_dodo, soft_single }
+import ./game { seats }
 
 test "a lot is valued as it will be when delivered, and not as it is now" {
   expect lot_worth(game_of([dodo(4)], [green_pair]), 0) == 8
@@ -86,6 +87,42 @@ test "a lot's worth is what really buying it adds, over letting somebody else ha
   }
 
   expect compared >= 18
+}
+
+// A deal in which no card that's drawn later is of any use, since a lot's worth can't foresee
+// those.
+fn deal_with_useless_draws(seed: Int) -> Deal {
+  var dealt = deal(seed)
+  for edit lot in dealt.lots {
+    for edit fruit in lot {
+      if fruit.variety == :boribo { fruit.variety = :dodo }
+    }
+  }
+
+  useless = OrderCard { ..ripe_dodo, variety: :boribo }
+  Deal { ..dealt, orders: dealt.orders[..12] + List.filled(12, useless) }
+}
+
+fn check_later_worths(game: Game, seat: Seat) {
+  var later = copy game
+  for passes in 0..=min(4, game.rate) {
+    _ = place_due_baskets(edit later, seat)
+    expect lot_worth(game, seat, passes) == lot_worth(later, seat)
+    _ = later.call([])
+  }
+}
+
+test "the worth for a later price is the worth when it's called, if the plan is followed" (
+  seed: Int,
+) {
+  // Nothing is placed, so the stores fill up as the plans run short of time.
+  var game = Game.new(deal_with_useless_draws(seed))
+  pass(edit game, 9 * 8)
+  while not game.is_over() {
+    for seat in seats { check_later_worths(game, seat) }
+    buyer = game.lot % 4
+    _ = game.call(if game.rate <= 5 and game.can_afford(buyer) { [buyer] } else { [] })
+  }
 }
 
 type Small = Int where 0 <= it <= 18
