@@ -5,9 +5,9 @@ part proofs/planning
 import ./cards { Fruit, OrderCard, lot_count }
 import ./game { Game, Order, Seat, Slot, hand_size }
 import ./planning_spec {
-  can_follow, could_take, earnings, filled_after, fruit_at, hand_of, held_by,
-  is_useless_on_delivery, kept_after, most_by_placing, most_coins, most_coins_from, on_sale,
-  only_changes, worth_on_delivery,
+  added_by, can_follow, could_take, earnings, filled_after, follows_plan, fruit_at, hand_of,
+  held_by, is_useless_on_delivery, keeps_to_plan, kept_after, most_by_placing, most_coins,
+  most_coins_from, on_sale, only_changes, worth_on_delivery,
 }
 
 // Place the basket at position `basket` with the order in `slot`, `wait` steps from now.
@@ -116,22 +116,61 @@ spec fn plan_waits(baskets: [Fruit], hand: [Order], steps: Size) -> Bool {
   }
 }
 
-// Until a lot arrives, a trader can't count on it, and so follows their best plan without it. These
-// are the moves that they'd make now and during this many passes.
-pub fn moves_due(game: Game, seat: Seat, passes: Size = 0) -> List<Move> {
+// The moves that the plan for a trader's store calls for at this step.
+fn moves_due(game: Game, seat: Seat) -> List<Move> {
   spec held = held_by(game, seat).map(basket => fruit_at(basket, game.clock))
   spec hand = hand_of(game, seat)
-  spec steps = passes + 18 - game.lot
   claim any moves: List<Move> {
-    can_follow(moves, held, hand, steps)
-      and earnings(moves, hand) == most_coins(held, hand, steps)
-      and result == moves.filter(move => move.wait <= passes)
+    can_follow(moves, held, hand, 18 - game.lot)
+      and earnings(moves, hand) == most_coins(held, hand, 18 - game.lot)
+      and result == moves.filter(move => move.wait == 0)
   }
 
-  claim if passes == 0 { result.is_empty() == has_nothing_due(game, seat) }
+  claim result.is_empty() == has_nothing_due(game, seat)
 
-  plan = best_plan(fruit_in_store(game, seat), game.hand(seat), passes + sure_steps_left(game))
-  plan.moves.filter(move => move.wait <= passes)
+  plan_for_store(game, seat).moves.filter(move => move.wait == 0)
+}
+
+// A trader's fruit and orders, apart from the game, so that looking ahead draws no new card.
+pub data Holding { fruit: List<Fruit>, hand: List<Order> }
+
+// Places what the plan calls for now, and ripens the rest a step.
+fn Holding.after_step(self, steps_left: Size) -> Holding {
+  require @hand.size == hand_size
+
+  claim follows_plan(self, result, steps_left)
+  claim result.hand.map(order => order.card) == @hand.map(order => order.card)
+  claim if plan_waits(@fruit, @hand, steps_left) {
+    result.fruit == kept_after(@fruit, []) and result.hand == @hand
+  }
+
+  made = best_plan(@fruit, @hand, steps_left).moves.filter(move => move.wait == 0)
+  Holding { fruit: fruit_kept(@fruit, made), hand: hand_after(@hand, made) }
+}
+
+// What a trader would have when the lot arrives, if it's sold after this many passes. Until then
+// they can't count on the lot or on the passes, so at each step they follow that step's plan.
+fn holding_on_delivery(game: Game, seat: Seat, passes: Size) -> Holding {
+  spec held = held_by(game, seat).map(basket => fruit_at(basket, game.clock))
+  spec hand = hand_of(game, seat)
+  claim keeps_to_plan(held, hand, result, passes + 1, 18 - game.lot)
+  claim result.hand.map(order => order.card) == hand.map(order => order.card)
+  claim if passes == 0 and has_nothing_due(game, seat) {
+    result.fruit == kept_after(held, []) and result.hand == hand
+  }
+
+  var holding = Holding { fruit: fruit_in_store(game, seat), hand: game.hand(seat) }
+  for step in 0..passes + 1 {
+    invariant keeps_to_plan(held, hand, holding, step, 18 - game.lot)
+    invariant holding.hand.map(order => order.card) == hand.map(order => order.card)
+    invariant if step == 1 and has_nothing_due(game, seat) {
+      holding.fruit == kept_after(held, []) and holding.hand == hand
+    }
+
+    holding = holding.after_step(sure_steps_left(game))
+  }
+
+  holding
 }
 
 // What the lot that's for sale would add to a trader's earnings, if they bought it after everyone
@@ -139,19 +178,16 @@ pub fn moves_due(game: Game, seat: Seat, passes: Size = 0) -> List<Move> {
 pub fn lot_worth(game: Game, seat: Seat, passes: Size = 0) -> Int {
   require not game.is_over()
 
-  claim result == worth_on_delivery(game, seat, passes, moves_due(game, seat, passes))
-  claim if passes == 0 and has_nothing_due(game, seat) {
-    result == worth_on_delivery(game, seat, 0, [])
-  }
+  spec holding = holding_on_delivery(game, seat, passes)
+  claim result == added_by(game, game.clock + passes + 1, holding.fruit, holding.hand)
+  claim if passes == 0 and has_nothing_due(game, seat) { result == worth_on_delivery(game, seat) }
 
   // A lot never counts against a trader, and they see no value in one that none of their orders
   // could take once it has arrived.
   claim result >= 0
   claim if is_useless_on_delivery(game, seat, passes) { result == 0 }
 
-  made = moves_due(game, seat, passes)
-  hand = hand_after(game.hand(seat), made)
-  kept = fruit_kept(game, seat, made, passes + 1)
+  Holding { fruit: kept, hand } = holding_on_delivery(game, seat, passes)
   bought = game.fruit_in_lot(game.lot).map(fruit => fruit.after(passes + 1))
   steps_left = sure_steps_left(game) - 1
 
@@ -172,19 +208,13 @@ fn hand_after(hand: [Order], made: [Move]) -> List<Order> {
   after
 }
 
-// The fruit that these moves leave in a trader's store, as it will be after this many steps.
-fn fruit_kept(game: Game, seat: Seat, made: [Move], steps: Size) -> List<Fruit> {
-  spec held = held_by(game, seat)
-  claim result == kept_after(held, made, game.clock + steps)
+// The fruit that these moves leave in a trader's store, as it will be a step later.
+fn fruit_kept(held: [Fruit], made: [Move]) -> List<Fruit> {
+  claim result == kept_after(held, made)
 
   var kept = List<Fruit>()
-  for basket, fruit in fruit_in_store(game, seat) {
-    invariant kept
-      == range_list(0, basket)
-        .filter(at => not made.any(move => move.basket == at))
-        .map(at => fruit_at(held[at], game.clock + steps))
-
-    if not made.any(move => move.basket == basket) { kept.push(fruit.after(steps)) }
+  for basket, fruit in held {
+    if not made.any(move => move.basket == basket) { kept.push(fruit.after(1)) }
   }
 
   kept

@@ -74,7 +74,9 @@ test "a lot's worth is what really buying it adds, over letting somebody else ha
   while not game.is_over() {
     _ = place_due_baskets(edit game, 0)
     for passes in 0..=game.rate {
-      if not moves_due(game, 0, passes).is_empty() { break }
+      var later = copy game
+      pass(edit later, passes)
+      if not moves_due(later, 0).is_empty() { break }
       with_lot = store_after_sale(game, passes, 0) else continue
       without_lot = store_after_sale(game, passes, 1) else continue
       expect lot_worth(game, 0, passes) == with_lot - without_lot

@@ -2,7 +2,7 @@
 // in README.md, and shares no code with the planner, so that one slip can't change both.
 import ./cards { Fruit, OrderCard }
 import ./game { Basket, Game, Order, Seat }
-import ./planning { Move }
+import ./planning { Holding, Move }
 
 // Whether the customer would take this fruit now, or at some time in the next `steps` steps.
 pub spec fn could_take(card: OrderCard, fruit: Fruit, steps: Int) -> Bool {
@@ -117,11 +117,11 @@ pub spec fn on_sale(game: Game, clock: Int) -> [Fruit] {
     .map(basket => fruit_at(basket, clock))
 }
 
-// The fruit that these moves don't place, as it will be at this step of the clock.
-pub spec fn kept_after(held: [Basket], made: [Move], clock: Int) -> [Fruit] {
+// The fruit that these moves don't place, as it will be a step later.
+pub spec fn kept_after(held: [Fruit], made: [Move]) -> [Fruit] {
   range_list(0, held.size)
     .filter(at => not made.any(move => move.basket == at))
-    .map(at => fruit_at(held[at], clock))
+    .map(at => Fruit { variety: held[at].variety, age: Size.of(held[at].age + 1) else 14 })
 }
 
 // How many baskets each order has had, once these moves are made.
@@ -129,18 +129,47 @@ pub spec fn filled_after(hand: [Order], made: [Move]) -> [Int] {
   range_list(0, hand.size).map(slot => hand[slot].filled + made.count(move => move.slot == slot))
 }
 
-// What the lot that's for sale adds to the most that a trader's orders will pay, if it's bought
-// after this many passes, and they make the moves in `made` while they wait. Delivery takes a step,
-// and so does each lot that follows.
-pub spec fn worth_on_delivery(game: Game, seat: Seat, passes: Int, made: [Move]) -> Int {
-  delivered_at = game.clock + passes + 1
+// Whether `after` is what a trader has a step later, if they place just what's due now in a best
+// plan for the next `steps` steps.
+pub spec fn follows_plan(before: Holding, after: Holding, steps: Int) -> Bool {
+  any moves: List<Move> {
+    made = moves.filter(move => move.wait == 0)
+    can_follow(moves, before.fruit, before.hand, steps)
+      and earnings(moves, before.hand) == most_coins(before.fruit, before.hand, steps)
+      and after.fruit == kept_after(before.fruit, made)
+      and after.hand.map(order => order.card) == before.hand.map(order => order.card)
+      and after.hand.map(order => order.filled) == filled_after(before.hand, made)
+  }
+}
+
+// Whether `after` comes of doing that this many times.
+pub spec fn keeps_to_plan(
+  fruit: [Fruit],
+  hand: [Order],
+  after: Holding,
+  times: Int,
+  steps: Int,
+) -> Bool {
+  decreases times
+
+  if times <= 0 { return after.fruit == fruit and after.hand == hand }
+  any before: Holding {
+    keeps_to_plan(fruit, hand, before, times - 1, steps) and follows_plan(before, after, steps)
+  }
+}
+
+// What the lot that's for sale adds to the most that these orders will pay, if it joins this fruit
+// at this step of the clock. Each lot that follows takes a step.
+pub spec fn added_by(game: Game, delivered_at: Int, kept: [Fruit], hand: [Order]) -> Int {
   later_lots = 18 - game.lot - 1
-  kept = kept_after(held_by(game, seat), made, delivered_at)
-  bought = on_sale(game, delivered_at)
-  cards = hand_of(game, seat).map(order => order.card)
-  filled = filled_after(hand_of(game, seat), made)
-  most_coins_from(kept + bought, cards, filled, later_lots)
-    - most_coins_from(kept, cards, filled, later_lots)
+  most_coins(kept + on_sale(game, delivered_at), hand, later_lots)
+    - most_coins(kept, hand, later_lots)
+}
+
+// What it adds for a trader who buys it now and places nothing first. Delivery takes a step.
+pub spec fn worth_on_delivery(game: Game, seat: Seat) -> Int {
+  kept = held_by(game, seat).map(basket => fruit_at(basket, game.clock + 1))
+  added_by(game, game.clock + 1, kept, hand_of(game, seat))
 }
 
 // Whether none of a trader's orders would take any of the lot, from its delivery to the last lot.

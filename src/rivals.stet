@@ -48,7 +48,7 @@ pub fn bidders(game: Game) -> List<Seat> {
   claim every seat in result {
     seat != 0
       and game.price() <= game.traders[seat].coins
-      and if has_nothing_due(game, seat) { game.price() < worth_on_delivery(game, seat, 0, []) }
+      and if has_nothing_due(game, seat) { game.price() < worth_on_delivery(game, seat) }
   }
 
   claim every rival in Rival.all { result.has(rival.seat) == rival.bids(game) }

@@ -75,14 +75,12 @@ fn Sitting.call(edit self, player_bids: Bool) {
       and @phase is :after_lot(hammer)
       and hammer.outcome is :sold(buyer, price)
       and buyer != player {
-    price < worth_on_delivery(was.game, buyer, 0, [])
+    price < worth_on_delivery(was.game, buyer)
   }
 
   // Nor do they just refuse everything: a lot is only thrown out if it would add nothing for them.
   claim if was.phase is :bidding and @phase is :after_lot(hammer) and hammer.outcome is :unsold {
-    every seat: Seat {
-      seat == player or worth_on_delivery(was.game, seat, 0, []) == 0
-    }
+    every seat: Seat { seat == player or worth_on_delivery(was.game, seat) == 0 }
   }
 
   if @phase is not :bidding { return }
