@@ -70,6 +70,19 @@ fn Sitting.call(edit self, player_bids: Bool) {
     @game.traders[player].coins == was.game.traders[player].coins
   }
 
+  // Nobody jumps the queue: each bid counts, and a lot is sold at the price that was called.
+  claim if was.phase is :bidding and (not player_bids or was.game.can_afford(player)) {
+    every seat: Seat {
+      if (seat == player and player_bids) or rivals.bidders(was.game).has(seat) {
+        @phase is :after_lot(hammer)
+          and hammer.outcome is :sold(buyer, price)
+          and price == was.game.price()
+          and (was.game.traders[buyer].last_bought_at, buyer)
+            <= (was.game.traders[seat].last_bought_at, seat)
+      }
+    }
+  }
+
   // A rival pays less for a lot than it adds to the orders that they can still fill.
   claim if was.phase is :bidding
       and @phase is :after_lot(hammer)
