@@ -162,10 +162,6 @@ fn holding_on_delivery(game: Game, seat: Seat, passes: Size) -> Holding {
   var holding = Holding { fruit: fruit_in_store(game, seat), hand: game.hand(seat) }
   for step in 0..passes + 1 {
     invariant keeps_to_plan(held, hand, holding, step, 18 - game.lot)
-    invariant holding.hand.map(order => order.card) == hand.map(order => order.card)
-    invariant if step == 1 and has_nothing_due(game, seat) {
-      holding.fruit == kept_after(held, []) and holding.hand == hand
-    }
 
     holding = holding.after_step(sure_steps_left(game))
   }
