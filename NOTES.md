@@ -8,6 +8,15 @@ SPEC.md is a short brief, so these were decided here. The owner may want them ot
 - **Who gets a lot that several traders bid for?** All four call at once, and the lot goes to the
   bidder who has waited longest since buying one.
 - **Who plays?** One person, against three computer traders.
+- **Should a lot's worth allow for keeping a basket back?** It supposes that a basket marked "now!"
+  is placed before the bid, so it can understate the lot. With `--deal 546`, pass three times, press
+  b, a and Enter, and pass twice. The lot shows a worth of 6 at a price of 15, but keeping the
+  Boribo and buying adds 18. The higher figure would depend on winning the lot.
+- **Should the game place the last baskets, or ask, before it ends?** Enter ends it at once, even
+  with baskets marked "now!". The computer traders' are always placed, so one Enter too many can
+  lose a game that was won.
+- **Should "spare" mean that no order can use a basket?** It only counts ripening that's sure to
+  happen, so late in a game a spare basket may yet be placed, and a worth may be too low.
 
 ## Rules that must always hold
 1. Nobody can bid more coins than they hold, and a buyer pays just the price that was called.
@@ -31,7 +40,7 @@ SPEC.md is a short brief, so these were decided here. The owner may want them ot
 - An order's bonus is 3 coins for each basket after its first. Orders don't expire, and the deck is
   used again in the same order when it runs out.
 - Worth and advice count only the orders in hand, and only ripening that's sure to happen, which is
-  one step for each lot that's left. So near the end, a basket marked "spare" may yet find a use.
+  one step for each lot that's left.
 - A computer trader gives up the profit they hoped for if one more step would cost more than it
   saves. They never see the player's call before making their own.
 - A new game plays the next deal number. A game isn't saved, so q asks first once one has begun.

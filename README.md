@@ -39,9 +39,10 @@ It needs a window of at least 80 by 24.
 | 14 or more | rotten | nobody | |
 
 The screen shows the lot as it would arrive at each of the next prices, and its *worth*, which is
-what it would add to your orders. "short" marks a price that you can't pay. The computer traders
-value a lot in the same way, by their own orders. Amina settles for a modest profit, Baraka holds
-out for more, and Zawadi waits for a bargain unless she sees that somebody else is tempted.
+what it would add to your orders if, until you buy it, you place your baskets as the advice beside
+them says. "short" marks a price that you can't pay. The computer traders value a lot in the same
+way, by their own orders. Amina settles for a modest profit, Baraka holds out for more, and Zawadi
+waits for a bargain unless she sees that somebody else is tempted.
 
 ## What's proved
 The auction:
@@ -70,18 +71,21 @@ A lot's worth, and the computer traders:
 - The plan for a trader's baskets can be followed, and no way of sharing them among the orders in
   hand pays more. It counts on one step of ripening for each lot that's left.
 - A lot's worth is the most that those orders would pay with the lot, as it will be when delivered,
-  less the most that they'd pay without it. Baskets that the plan places before then are taken as
-  placed. It's never negative, and it's 0 if no order could take any of the lot in time.
-- In the game that you play, the computer traders place each basket as soon as their plan calls for
-  it. One who buys a lot pays less than it's worth to them, and a lot is only thrown out if it's
-  worth nothing to all three. That they go on to collect that worth is only tested.
+  less the most that they'd pay without it. At each step before then, the baskets that are due in a
+  best plan are taken as placed. It's never negative, and it's 0 if no order could take any of the
+  lot in time.
+- In the game that you play, the computer traders never hold back a basket that their plan calls
+  for. One who buys a lot pays less than it's worth to them, and a lot is only thrown out if it's
+  worth nothing to all three.
 
 The proofs cover calls that return, so they don't rule out a panic or an endless loop. They stop
 short of the screen and the keys. src/planning_spec.stet defines "the most" and "worth" for them.
 
 ## What's only tested
-- That the computer traders collect all that they valued a lot at, in whole games, and that a lot's
-  worth is what really buying it adds to a store.
+- That the computer traders and the a key place only what the plan calls for, and that the computer
+  traders collect all that they valued a lot at, in whole games.
+- That a lot's worth is what really buying it adds to a store. The worth for a later price is also
+  the worth when that price is called, if you follow the advice and draw no new order.
 - How low a price each computer trader waits for, and that of two plans that pay the same, the
   quicker is chosen.
 - The makeup of the deck and the lots, that a deal number gives the same cards, and that every game
