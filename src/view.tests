@@ -140,6 +140,83 @@ test "Enter says that it will end the game, after the last lot alone" {
   expect screen_after(idle_game(), pass_lot.repeat(17) + "b").contains("enter end the game")
 }
 
+// The keys that play a deal until its last lot has gone. A bid is a boat, a lot and a price. The
+// player passes at every other price, and presses a after every call but the last.
+fn keys_to_last_lot(deal_number: u32, bids: [(Int, Int, Int)]) -> Text {
+  var sitting = new_game(deal_number).sitting, keys = ""
+  loop {
+    game = sitting.game
+    is_bid = bids.has((game.lot / 3 + 1, game.lot % 3 + 1, game.price()))
+    if is_bid { sitting.bid() } else { sitting.pass() }
+    keys.add(if is_bid { "b" } else { " " })
+    if sitting.game.is_over() { return keys }
+
+    sitting.place_all()
+    keys.add(if sitting.phase is :bidding { "a" } else { "a\r" })
+    sitting.go_on()
+  }
+}
+
+fn screen_after_last_lot(deal_number: u32, bids: [(Int, Int, Int)], keys: Str) -> Text {
+  screen_after(new_game(deal_number), keys_to_last_lot(deal_number, bids) + keys)
+}
+
+// The lines of the results between the picture and the deal number, without their bars.
+fn standings(screen: Str) -> List<Text> { area(screen.replace("█", ""), 6, 11, 0, 80) }
+
+const bids_in_534 = [(2, 3, 16), (5, 3, 12), (6, 3, 15)]
+
+test "in deal 534, Enter places what's left of the last lot, which wins the game" {
+  (keys, purse, placed): (Str, Int, List<Text>) = each(
+    ("", 43, ["Your last 3 baskets were placed, and earned 30."]),
+    ("12", 62, ["Your last basket was placed, and earned 11."]),
+    ("a", 73, []),
+  )
+
+  expect screen_after_last_lot(534, bids_in_534, keys).contains("You have {purse} coins")
+  expect standings(screen_after_last_lot(534, bids_in_534, "{keys}\r"))
+    == ["The last boat has sailed. You win. Hongera!"]
+      + placed
+      + ["You 73 coins", "Zawadi 59 coins", "Amina 56 coins", "Baraka 49 coins"]
+}
+
+test "in deal 8, an order that's drawn as the game ends takes a spare basket" {
+  table = screen_after_last_lot(8, [(6, 3, 21)], "")
+  expect table.contains("You have 9 coins") and table.count("now!") == 2
+  expect table.count("spare") == 1
+  expect standings(screen_after_last_lot(8, [(6, 3, 21)], "\r")) == [
+    "The last boat has sailed. Baraka wins.",
+    "Your last 3 baskets were placed, and earned 26.",
+    "Baraka 94 coins",
+    "Zawadi 74 coins",
+    "Amina 37 coins",
+    "You 35 coins",
+  ]
+}
+
+test "in deal 543, a last basket that no order takes counts for nothing" {
+  bids = [(1, 1, 28), (2, 1, 28), (2, 3, 6), (6, 3, 18)]
+  expect screen_after_last_lot(543, bids, "").contains("Ngowe ripe")
+  expect standings(screen_after_last_lot(543, bids, "\r")) == [
+    "The last boat has sailed. You win. Hongera!",
+    "Your last 2 baskets were placed, and earned 20.",
+    "You 55 coins",
+    "Amina 53 coins",
+    "Baraka 53 coins",
+    "Zawadi 52 coins",
+  ]
+}
+
+test "in deal 512, the last baskets earn a share of the win" {
+  bids = [(2, 2, 15), (4, 1, 28), (4, 3, 21), (5, 3, 21), (6, 3, 12)]
+  expect standings(screen_after_last_lot(512, bids, "\r"))[..4] == [
+    "The last boat has sailed. You and Baraka share the win.",
+    "Your last 3 baskets were placed, and earned 23.",
+    "You 72 coins",
+    "Baraka 72 coins",
+  ]
+}
+
 test "reading the rules, or thinking of quitting, leaves the game as it was" {
   detour = each("?b a1\r", "?\r", "??", "qb a1\rn")
   expect screen_after(idle_game(), " b\r {detour}") == screen_after(idle_game(), " b\r ")
