@@ -6,8 +6,8 @@ import ./cards { Fruit, OrderCard, lot_count }
 import ./game { Game, Order, Seat, Slot, hand_size }
 import ./planning_spec {
   added_by, can_follow, could_take, earnings, filled_after, follows_plan, fruit_at, hand_of,
-  held_by, is_useless_on_delivery, keeps_to_plan, kept_after, most_by_placing, most_coins,
-  most_coins_from, on_sale, only_changes, worth_on_delivery,
+  held_by, holds_wanted_basket, is_useless_on_delivery, keeps_to_plan, kept_after, most_by_placing,
+  most_coins, most_coins_from, on_sale, only_changes, worth_on_delivery,
 }
 
 // Place the basket at position `basket` with the order in `slot`, `wait` steps from now.
@@ -128,6 +128,10 @@ fn moves_due(game: Game, seat: Seat) -> List<Move> {
 
   claim result.is_empty() == has_nothing_due(game, seat)
 
+  // After the last lot, there's nothing to keep a basket back for.
+  claim if game.is_over() and result.is_empty() { not holds_wanted_basket(game, seat) }
+
+  proof wanted_basket_pays(held, hand.map(order => order.card), hand.map(order => order.filled))
   plan_for_store(game, seat).moves.filter(move => move.wait == 0)
 }
 
@@ -220,6 +224,7 @@ fn fruit_kept(held: [Fruit], made: [Move]) -> List<Fruit> {
 // again after each, since a completed order brings a new one.
 pub fn place_due_baskets(edit game: Game, seat: Seat) -> Int {
   claim has_nothing_due(game, seat)
+  claim if game.is_over() { not holds_wanted_basket(game, seat) }
   claim game.traders[seat].coins == (old game).traders[seat].coins + result and result >= 0
   claim only_changes(old game, game, seat)
 

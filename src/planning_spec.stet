@@ -180,6 +180,13 @@ pub spec fn is_useless_on_delivery(game: Game, seat: Seat, passes: Int) -> Bool 
   }
 }
 
+// Whether one of a trader's orders would take one of their baskets now, and pay for it.
+pub spec fn holds_wanted_basket(game: Game, seat: Seat) -> Bool {
+  any basket in held_by(game, seat), order in hand_of(game, seat) {
+    order.card.pay > 0 and could_take(order.card, fruit_at(basket, game.clock), 0)
+  }
+}
+
 // Whether the auction and all the other traders are just as they were.
 pub spec fn only_changes(before: Game, after: Game, seat: Seat) -> Bool {
   after.clock == before.clock

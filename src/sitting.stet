@@ -2,7 +2,7 @@
 import ./cards { Fruit, stage_at }
 import ./game { Game, Outcome, Seat, Slot }
 import ./planning { has_nothing_due, place_due_baskets }
-import ./planning_spec { only_changes, worth_on_delivery }
+import ./planning_spec { holds_wanted_basket, only_changes, worth_on_delivery }
 import ./rivals { Rival }
 
 pub const player: Seat = 0
@@ -28,6 +28,12 @@ pub type Sitting {
   claim if @phase is :finished { @game.is_over() }
   claim every method {
     if (old self).phase is :finished { @phase is :finished and @game == (old self).game }
+  }
+  // Nobody is left with a basket that would have earned them something.
+  claim every seat: Seat {
+    if @phase is :finished or (@game.is_over() and seat != player) {
+      not holds_wanted_basket(@game, seat)
+    }
   }
 
 pub fn Sitting.new(game: Game) -> Sitting {
@@ -128,6 +134,10 @@ fn Sitting.call(edit self, player_bids: Bool) {
 // Places the baskets that are due for each rival, and returns those who earned something by it.
 fn place_for_rivals(edit game: Game) -> List<(Rival, Int)> {
   claim every seat: Seat { seat == player or has_nothing_due(game, seat) }
+  claim every seat: Seat {
+    if game.is_over() and seat != player { not holds_wanted_basket(game, seat) }
+  }
+
   claim game.clock == (old game).clock and game.lot == (old game).lot
   claim game.traders[player] == (old game).traders[player]
 
@@ -135,6 +145,10 @@ fn place_for_rivals(edit game: Game) -> List<(Rival, Int)> {
   for at, rival in Rival.all {
     invariant every seat: Seat {
       if 1 <= seat <= at { has_nothing_due(game, seat) }
+    }
+
+    invariant every seat: Seat {
+      if game.is_over() and 1 <= seat <= at { not holds_wanted_basket(game, seat) }
     }
 
     earned = place_due_baskets(edit game, rival.seat)

@@ -1,6 +1,6 @@
 import ./cards { Lot, OrderCard, deal }
 import ./fixtures { dodo, game_of, green_pair, ngowe, ripe_dodo, soft_single }
-import ./game { seats, starting_coins }
+import ./game { Rate, seats, starting_coins }
 import ./planning { lot_worth, plan_for_store }
 
 const unwanted = OrderCard { ..ripe_dodo, variety: :boribo }
@@ -144,6 +144,53 @@ test "whatever the player does, the game can be played to a result that then sta
   result = sitting.game
   for action in actions { act(edit sitting, action) }
   expect sitting.game == result
+}
+
+// Plays until the last lot has gone. At each lot, the player passes as often as `passes` says, and
+// then bids as soon as they can pay. They never place what the last lot brings.
+fn play_to_last_lot(seed: Int, passes: [Rate; 18], places_earlier: Bool) -> Sitting {
+  var sitting = Sitting.new(Game.new(deal(seed)))
+  while not sitting.game.is_over() {
+    if places_earlier { sitting.place_all() }
+    sitting.go_on()
+    game = sitting.game
+    if game.rate <= 7 - passes[game.lot] and game.can_afford(player) {
+      sitting.bid()
+    } else {
+      sitting.pass()
+    }
+  }
+
+  sitting
+}
+
+test "at the results nobody holds a basket that's wanted, whether or not the player placed first" (
+  seed: Int,
+  passes: [Rate; 18],
+  places_earlier: Bool,
+) {
+  before = play_to_last_lot(seed, passes, places_earlier)
+  var hasty = copy before, careful = copy before
+  hasty.go_on()
+  game = hasty.game
+  for seat in seats {
+    for fruit in game.store(seat).map(id => game.fruit(id)) {
+      expect not game.hand(seat).any(order => order.card.accepts(fruit.variety, fruit.age))
+    }
+  }
+
+  careful.place_all()
+  expect game == careful.game
+  careful.go_on()
+  expect game == careful.game and careful.news == ""
+
+  placed = game.baskets.count(basket => not before.game.baskets.has(basket))
+  earned = game.traders[player].coins - before.game.traders[player].coins
+  expect hasty.news == match placed {
+    0 => ""
+    1 => "Your last basket was placed, and earned {earned}."
+    else => "Your last {placed} baskets were placed, and earned {earned}."
+  }
 }
 
 fn act(edit sitting: Sitting, action: Action) {
