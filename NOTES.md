@@ -12,9 +12,6 @@ SPEC.md is a short brief, so these were decided here. The owner may want them ot
   is placed before the bid, so it can understate the lot. With `--deal 546`, pass three times, press
   b, a and Enter, and pass twice. The lot shows a worth of 6 at a price of 15, but keeping the
   Boribo and buying adds 18. The higher figure would depend on winning the lot.
-- **Should the game place the last baskets, or ask, before it ends?** Enter ends it at once, even
-  with baskets marked "now!". The computer traders' are always placed, so one Enter too many can
-  lose a game that was won.
 - **Should "spare" mean that no order can use a basket?** It only counts ripening that's sure to
   happen, so late in a game a spare basket may yet be placed, and a worth may be too low.
 
@@ -27,6 +24,10 @@ SPEC.md is a short brief, so these were decided here. The owner may want them ot
    card says.
 6. A computer trader never pays more for a lot than it adds to the orders that they can still fill.
 7. The game ends after the last boat, and the richest trader wins.
+8. When the results show, nobody holds a basket that one of their orders would take.
+9. Ending the game gives the same coins and winners whether or not the player presses a just before.
+10. Until the Enter that ends the game, none of the player's baskets is placed unless they press a,
+    1, 2 or 3.
 
 ## Other rules
 - Before anyone has bought, ties go to the player, and then to Amina, Baraka and Zawadi.
@@ -35,7 +36,9 @@ SPEC.md is a short brief, so these were decided here. The owner may want them ot
 - The next boat unloads as soon as the last lot of the one before has gone. Fruit doesn't ripen at
   sea, and a boat's later lots tend to be greener.
 - Placing takes no time. It's open at every price and after every lot, including the last, until
-  the player ends the game. Nothing is placed for the player unless they press a key.
+  the player ends the game. Quitting places nothing.
+- The Enter that ends the game doesn't ask, and no fruit ripens. If it placed any baskets, a line
+  under the verdict says how many, and what they earned.
 - Rotten baskets leave a store by themselves. A store holds any number of baskets.
 - An order's bonus is 3 coins for each basket after its first. Orders don't expire, and the deck is
   used again in the same order when it runs out.

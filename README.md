@@ -14,7 +14,7 @@ It needs a window of at least 80 by 24.
 |-|-|
 | b | Bid the price that's called |
 | Space | Pass |
-| Enter | Go on to the next lot |
+| Enter | Go on to the next lot, or after the last one, end the game |
 | ↑ ↓, then 1, 2 or 3 | Choose a basket, and place it with that order |
 | a | Place every basket that's best placed now |
 | ? | Show the rules |
@@ -30,6 +30,8 @@ It needs a window of at least 80 by 24.
   their store ripens all the fruit one more step. A lot that nobody takes even free is thrown out.
 - An order pays for each basket, and a bonus for its last. Then you draw another. Some orders ask
   for one variety: Ngowe, Boribo or Dodo. You can keep a basket until it's right for an order.
+- Ending the game first places your last baskets as the a key would, including any that a newly
+  drawn order takes. Then the richest trader wins.
 
 | Age in steps | The fruit is | Who takes it | Coins a basket (of a named variety) |
 |-|-|-|-|

@@ -4,7 +4,7 @@ import extra/tui { Run, Style }
 import ./cards { Customer, Stage, boat_count }
 import ./game { Game, seats }
 import ./look { bold, chip, coins, faint, line, listed, run }
-import ./sitting { name_of, player }
+import ./sitting { Sitting, name_of, player }
 
 const quay_scene = [
   `          |\.                          |\.               __ _.--._ __         `,
@@ -32,8 +32,9 @@ pub fn rules() {
     )
     ui.column(() => for customer in Customer.all { customer_row(customer) })
     ui.text(
-      "Place baskets before you go on, or keep them to ripen. An order pays for each, and a "
-        + "bonus for its last. A lot's worth is what it adds to your orders."
+      "Place baskets before you go on, or keep them to ripen. Your last baskets are placed for "
+        + "you. An order pays for each basket, and a bonus for its last. A lot's worth is what it "
+        + "adds to your orders."
     )
   })
 }
@@ -50,10 +51,15 @@ fn customer_row(customer: Customer) {
 
 const longest_bar = 40
 
-pub fn results(game: Game, deal_number: Int) {
+pub fn results(sitting: Sitting, deal_number: Int) {
+  game = sitting.game
   scene()
   ui.column(height: :fill, gap: 1, padding: (2, 1), () => {
-    ui.label("The last boat has sailed. {verdict(game)}", style: bold)
+    ui.column(() => {
+      ui.label("The last boat has sailed. {verdict(game)}", style: bold)
+      if not sitting.news.is_empty() { ui.label(sitting.news) }
+    })
+
     most = game.traders[game.richest()[0]].coins
     for seat in seats.sorted_by(seat => -game.traders[seat].coins) {
       purse = game.traders[seat].coins

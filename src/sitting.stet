@@ -160,18 +160,41 @@ fn place_for_rivals(edit game: Game) -> List<(Rival, Int)> {
 
 fn Sitting.add_news(edit self, sentence: Str) { @news = "{@news} {sentence}".trim() }
 
-// Goes on to the next lot, or to the results after the last.
+// Goes on to the next lot. After the last, it places the player's baskets and ends the game.
 pub fn Sitting.go_on(edit self) {
-  claim @game == (old self).game
-  claim if (old self).phase is :after_lot(_) {
-    @phase is not :after_lot(_)
+  spec was = old self
+
+  claim if was.phase is :after_lot(_) { @phase is not :after_lot(_) } else { @phase == was.phase }
+
+  // Until the game ends, the player may be keeping a basket on purpose.
+  claim if was.phase is :after_lot(_) and was.game.is_over() {
+    only_changes(was.game, @game, player)
+      and @game.traders[player].coins >= was.game.traders[player].coins
   } else {
-    @phase == (old self).phase
+    @game == was.game
   }
 
   if @phase is not :after_lot(_) { return }
-  @phase = if @game.is_over() { :finished } else { :bidding }
-  @news = ""
+  if not @game.is_over() {
+    @phase = :bidding
+    @news = ""
+    return
+  }
+
+  (placed, earned) = place_for_player(edit @game)
+  @phase = :finished
+  @news = match placed {
+    0 => ""
+    1 => "Your last basket was placed, and earned {earned}."
+    else => "Your last {placed} baskets were placed, and earned {earned}."
+  }
+}
+
+// Places the baskets that are due for the player, and returns how many and what they earned.
+fn place_for_player(edit game: Game) -> (Int, Int) {
+  held = game.store(player).size
+  earned = place_due_baskets(edit game, player)
+  (held - game.store(player).size, earned)
 }
 
 pub fn Sitting.select(edit self, position: Size) { @selected = position }
@@ -230,9 +253,7 @@ pub fn Sitting.place_all(edit self) {
   claim only_changes((old self).game, @game, player) and @phase == (old self).phase
 
   if @phase is :finished { return }
-  held = @game.store(player).size
-  earned = place_due_baskets(edit @game, player)
-  placed = held - @game.store(player).size
+  (placed, earned) = place_for_player(edit @game)
   @news = if placed == 0 {
     "No basket is best placed now."
   } else {

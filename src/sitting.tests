@@ -107,7 +107,7 @@ test "the player hears when their fruit rots" {
   expect sitting.news.ends_with(" {rotting} of your baskets rotted.")
 }
 
-test "the last lot can be placed until the player ends the game, and not after" {
+test "the last lot can be placed until the player ends the game, which places it all" {
   var sitting = alone_with([ngowe(0)])
   while sitting.game.lot < 15 {
     sitting.pass()
@@ -124,7 +124,8 @@ test "the last lot can be placed until the player ends the game, and not after" 
   has_ended = each(false, true)
   if has_ended { sitting.go_on() }
   act(edit sitting, action)
-  expect sitting.game.traders[player].coins == if has_ended { 9 } else { 9 + earned }
+  expect sitting.game.traders[player].coins == 9 + if has_ended { 27 } else { earned }
+  expect (sitting.news == "Your last 3 baskets were placed, and earned 27.") == has_ended
 }
 
 type Action = bid | pass | go_on | place(Size, Slot) | place_all

@@ -60,7 +60,7 @@ fn page(edit app: App) {
       app.is_reading_rules = false
     }
   } else if app.sitting.phase is :finished {
-    pages.results(app.sitting.game, app.deal_number)
+    pages.results(app.sitting, app.deal_number)
     key_bar([("n", "new game"), ("q", "quit")])
     if ui.is_pressed(:char('n')) { app = new_game(app.deal_number +% 1) }
   } else {

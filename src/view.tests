@@ -113,7 +113,8 @@ test "the player is told when a rival was ahead in the queue" {
 test "the rules come first and fit the screen, and nothing is bought behind them" {
   rules = screen_after(App.new(1), "b")
   expect rules.contains("Stalls take ripe fruit, which turns soft after 4 steps.")
-  expect rules.contains("adds to your\norders.") and not rules.contains("…")
+  expect rules.contains("Your last baskets are\nplaced for you.")
+  expect rules.contains("adds to your orders.") and not rules.contains("…")
   expect screen_after(App.new(1), "b\r").contains("For sale")
   expect screen_after(App.new(1), "\r?") == rules
 }
@@ -466,10 +467,13 @@ test "the results have each trader's own coins, richest first, and name the rich
   play_through(u32(each(0..6)), (sitting, screen) => if sitting.phase is :finished {
     purses = sitting.game.traders[..].map(trader => trader.coins)
     most = purses.max() else panic("there are four traders")
-    expect area(screen, 9, 7, 0, 80) == seats.sorted_by(seat => -purses[seat]).map(seat => {
-      row = "{names[seat]} {"█".repeat(40 * purses[seat] / most)} {purses[seat].with_noun("coin", "coins")}"
-      row.words().list().join(" ")
-    })
+    news_rows = if sitting.news.is_empty() { 0 } else { 1 }
+    expect area(screen, 8, 1, 0, 80) == List.filled(news_rows, sitting.news)
+    expect area(screen, 9 + news_rows, 7, 0, 80)
+      == seats.sorted_by(seat => -purses[seat]).map(seat => {
+        row = "{names[seat]} {"█".repeat(40 * purses[seat] / most)} {purses[seat].with_noun("coin", "coins")}"
+        row.words().list().join(" ")
+      })
 
     verdict = area(screen, 7, 1, 0, 80)[0]
     for seat in seats {
