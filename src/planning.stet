@@ -224,6 +224,7 @@ fn fruit_kept(held: [Fruit], made: [Move]) -> List<Fruit> {
 // again after each, since a completed order brings a new one.
 pub fn place_due_baskets(edit game: Game, seat: Seat) -> Int {
   claim has_nothing_due(game, seat)
+  claim if has_nothing_due(old game, seat) { game == old game }
   claim if game.is_over() { not holds_wanted_basket(game, seat) }
   claim game.traders[seat].coins == (old game).traders[seat].coins + result and result >= 0
   claim only_changes(old game, game, seat)

@@ -1,8 +1,10 @@
 // One game as the player meets it: what they can do, how the rivals answer, and what they're told.
+part proofs/sitting
+
 import ./cards { Fruit, stage_at }
 import ./game { Game, Outcome, Seat, Slot }
 import ./planning { has_nothing_due, place_due_baskets }
-import ./planning_spec { holds_wanted_basket, only_changes, worth_on_delivery }
+import ./planning_spec { hand_of, holds_wanted_basket, only_changes, worth_on_delivery }
 import ./rivals { Rival }
 
 pub const player: Seat = 0
@@ -65,6 +67,7 @@ fn Sitting.call(edit self, player_bids: Bool) {
 
   // The player's coins change only when they buy, and nothing is placed for them.
   claim @game.traders[player].hand == was.game.traders[player].hand
+  claim hand_of(@game, player) == hand_of(was.game, player)
   claim if was.phase is :bidding
       and @phase is :after_lot(hammer)
       and hammer.outcome is :sold(buyer, price)
@@ -140,6 +143,7 @@ fn place_for_rivals(edit game: Game) -> List<(Rival, Int)> {
 
   claim game.clock == (old game).clock and game.lot == (old game).lot
   claim game.traders[player] == (old game).traders[player]
+  claim hand_of(game, player) == hand_of(old game, player)
 
   var earnings = List<(Rival, Int)>()
   for at, rival in Rival.all {
@@ -173,6 +177,8 @@ pub fn Sitting.go_on(edit self) {
   } else {
     @game == was.game
   }
+
+  claim if has_nothing_due(was.game, player) { @game == was.game }
 
   if @phase is not :after_lot(_) { return }
   if not @game.is_over() {

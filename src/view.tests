@@ -277,6 +277,25 @@ test "any keys and clicks leave a basket selected, if there is one" (seed: u32, 
   }
 }
 
+// Keys that neither bid nor place, nor go on from the table.
+const idle_keys = [" ", "?\r", "??", "?a123\r", "q\rn", "qa123n", "n", "\t", down]
+
+test "until the last Enter, other keys than a, 1, 2 and 3 place nothing, and nor does quitting" (
+  seed: u32,
+  detours: [u8; 18],
+) {
+  var app = new_game(seed), session = ui.Session.new((80, 24))
+  first_hand = app.sitting.game.hand(player)
+  for lot, detour in detours {
+    session.send_keys("b ".repeat(8) + idle_keys[detour % idle_keys.size])
+    session.send_keys(if lot < 17 { "\r" } else { "qy" })
+    _ = render(edit session, edit app)
+    expect app.sitting.game.hand(player) == first_hand
+  }
+
+  expect app.sitting.game.is_over() and session.has_quit()
+}
+
 test "a long list of baskets scrolls, and the last can be placed" {
   orders = [ripe_dodo] + List.filled(11, OrderCard { ..ripe_dodo, variety: :boribo })
   app = app_with(game_of([ngowe(0), ngowe(0), dodo(0)], orders))
