@@ -181,6 +181,19 @@ test "in deal 534, Enter places what's left of the last lot, which wins the game
       + ["You 73 coins", "Zawadi 59 coins", "Amina 56 coins", "Baraka 49 coins"]
 }
 
+test "in deal 534, ? shows the rules from the results, where n waits until they're back" {
+  results = screen_after_last_lot(534, bids_in_534, "\r")
+  rules = screen_after_last_lot(534, bids_in_534, "\r?")
+  expect rules.contains("Mombasa.") and rules.ends_with("\nenter back q quit")
+  expect results.ends_with("\nn new game ? rules q quit")
+  expect screen_after_last_lot(534, bids_in_534, "\r?n") == rules
+  expect screen_after_last_lot(534, bids_in_534, "\r?n\r") == results
+
+  next_game = screen_after_last_lot(534, bids_in_534, "\r?n\rn")
+  expect next_game == screen_after(new_game(535), "")
+  expect next_game.contains("Buy a lot to fill your orders.")
+}
+
 test "in deal 8, an order that's drawn as the game ends takes a spare basket" {
   table = screen_after_last_lot(8, [(6, 3, 21)], "")
   expect table.contains("You have 9 coins") and table.count("now!") == 2
