@@ -513,3 +513,19 @@ test "the results have each trader's own coins, richest first, and name the rich
     }
   })
 }
+
+test "every screen of a game offers the rules, which take no other key and lead back to it" {
+  way_back = each("\r", "\x1b", "?")
+  rules = area(screen_after(App.new(0), ""), 1, 22, 0, 80)
+  play_through(0, (sitting, screen) => {
+    var app = App { deal_number: 0, sitting }, session = ui.Session.new((80, 24))
+    session.send_keys("?b a123n")
+    shown = render(edit session, edit app)
+    expect area(shown, 1, 22, 0, 80) == rules
+
+    action = if sitting.phase is :finished { "back" } else { "play" }
+    expect area(shown, 23, 1, 0, 80) == ["enter {action} q quit"]
+    session.send_keys(way_back)
+    expect render(edit session, edit app) == screen and screen.contains("? rules")
+  })
+}
