@@ -46,5 +46,7 @@ SPEC.md is a short brief, so these were decided here. The owner may want them ot
   one step for each lot that's left.
 - A computer trader gives up the profit they hoped for if one more step would cost more than it
   saves. They never see the player's call before making their own.
+- The rules can be read at the table or from the results. Enter, Escape or ? goes back, and the only
+  other key that they take is q.
 - A new game plays the next deal number. A game isn't saved, so q asks first once one has begun.
 - In a window that's too small, the game waits and takes only q.

@@ -53,20 +53,26 @@ fn App.has_game_to_lose(self) -> Bool {
 
 fn page(edit app: App) {
   title_bar(app.sitting)
+  is_finished = app.sitting.phase is :finished
   if app.is_reading_rules {
     pages.rules()
-    key_bar([("enter", "play"), ("q", "quit")])
+    key_bar([("enter", if is_finished { "back" } else { "play" }), ("q", "quit")])
     if ui.is_pressed(:enter) or ui.is_pressed(:escape) or ui.is_pressed(:char('?')) {
       app.is_reading_rules = false
     }
-  } else if app.sitting.phase is :finished {
+
+    return
+  }
+
+  if is_finished {
     pages.results(app.sitting, app.deal_number)
-    key_bar([("n", "new game"), ("q", "quit")])
+    key_bar([("n", "new game"), ("?", "rules"), ("q", "quit")])
     if ui.is_pressed(:char('n')) { app = new_game(app.deal_number +% 1) }
   } else {
     table_screen(edit app.sitting)
-    if ui.is_pressed(:char('?')) { app.is_reading_rules = true }
   }
+
+  if ui.is_pressed(:char('?')) { app.is_reading_rules = true }
 }
 
 fn quit_dialog(edit app: App) {
