@@ -194,6 +194,10 @@ test "in deal 534, ? shows the rules from the results, where n waits until they'
   expect next_game.contains("Buy a lot to fill your orders.")
 }
 
+test "in deal 534, a store that's emptied after the last lot says that no baskets are left" {
+  expect screen_after_last_lot(534, bids_in_534, "a").contains("│ No baskets left. │")
+}
+
 test "in deal 8, an order that's drawn as the game ends takes a spare basket" {
   table = screen_after_last_lot(8, [(6, 3, 21)], "")
   expect table.contains("You have 9 coins") and table.count("now!") == 2
