@@ -533,3 +533,26 @@ test "every screen of a game offers the rules, which take no other key and lead 
     expect render(edit session, edit app) == screen and screen.contains("? rules")
   })
 }
+
+test "the table speaks of buying just while there's a lot left to buy" {
+  // The player never buys, or buys the first lot and then places it or lets it rot.
+  first_lot = each("", "ba", "b")
+  var app = app_with(game_of([dodo(7)], [ripe_dodo] + List.filled(11, green_pair)))
+  var session = ui.Session.new((80, 24)), keys = first_lot
+  while not app.sitting.game.is_over() {
+    session.send_keys(keys)
+    screen = render(edit session, edit app)
+    game = app.sitting.game
+    if game.store(player).is_empty() {
+      hint = if game.lot < 18 { "Buy a lot to fill your orders." } else { "No baskets left." }
+      expect area(screen, 16, 4, 42, 37) == [hint]
+    }
+
+    if game.lot == 18 {
+      expect ["Buy", "For sale", "b bid", "next lot"].all(words => not screen.contains(words))
+      expect game.store(player).is_empty()
+    }
+
+    keys = if app.sitting.phase is :bidding { " " } else { "\r" }
+  }
+}
