@@ -39,7 +39,8 @@ SPEC.md is a short brief, so these were decided here. The owner may want them ot
   the player ends the game. Quitting places nothing.
 - The Enter that ends the game doesn't ask, and no fruit ripens. If it placed any baskets, a line
   under the verdict says how many, and what they earned.
-- Rotten baskets leave a store by themselves. A store holds any number of baskets.
+- Rotten baskets leave a store by themselves. A store holds any number of baskets. After the last
+  lot, an empty one says "No baskets left."
 - An order's bonus is 3 coins for each basket after its first. Orders don't expire, and the deck is
   used again in the same order when it runs out.
 - Worth and advice count only the orders in hand, and only ripening that's sure to happen, which is

@@ -65,7 +65,13 @@ fn store_panel(edit sitting: Sitting) {
   moves = plan_for_store(sitting.game, player).moves
   ui.panel("Your baskets ({held.size})", width: :fill, () => {
     if held.is_empty() {
-      return ui.label(" Buy a lot to fill your orders.", style: faint)
+      hint = if sitting.game.is_over() {
+        "No baskets left."
+      } else {
+        "Buy a lot to fill your orders."
+      }
+
+      return ui.label(" {hint}", style: faint)
     }
 
     selected = ui.list("store", held.size, sitting.selected, position => {
