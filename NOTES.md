@@ -1,20 +1,5 @@
 # Notes
 
-## Open questions
-SPEC.md is a short brief, so these were decided here. The owner may want them otherwise.
-
-- **What does "when delivered" mean?** A lot that's sold is carted to the buyer's store, which
-  takes one step of the clock. So a sale ripens all the fruit, just as a round of passes does.
-- **Who gets a lot that several traders bid for?** All four call at once, and the lot goes to the
-  bidder who has waited longest since buying one.
-- **Who plays?** One person, against three computer traders.
-- **Should a lot's worth allow for keeping a basket back?** It supposes that a basket marked "now!"
-  is placed before the bid, so it can understate the lot. With `--deal 546`, pass three times, press
-  b, a and Enter, and pass twice. The lot shows a worth of 6 at a price of 15, but keeping the
-  Boribo and buying adds 18. The higher figure would depend on winning the lot.
-- **Should "spare" mean that no order can use a basket?** It only counts ripening that's sure to
-  happen, so late in a game a spare basket may yet be placed, and a worth may be too low.
-
 ## Rules that must always hold
 1. Nobody can bid more coins than they hold, and a buyer pays just the price that was called.
 2. Every basket ages by the same clock, whether it's for sale, waiting or in a trader's store.
@@ -30,7 +15,11 @@ SPEC.md is a short brief, so these were decided here. The owner may want them ot
     1, 2 or 3.
 
 ## Other rules
-- Before anyone has bought, ties go to the player, and then to Amina, Baraka and Zawadi.
+- One person plays, against three computer traders.
+- A lot is delivered when it has been carted to the buyer's store, which takes one step of the
+  clock. So a sale ripens all the fruit, just as a round of passes does.
+- All four traders call at once, and a tie goes to the bidder who has waited longest since buying.
+  Before anyone has bought, ties go to the player, and then to Amina, Baraka and Zawadi.
 - Traders who end with equal coins share the win. Baskets that are left over count for nothing.
 - A bid that the player can't cover is refused, and doesn't count as a pass.
 - The next boat unloads as soon as the last lot of the one before has gone. Fruit doesn't ripen at
@@ -44,7 +33,9 @@ SPEC.md is a short brief, so these were decided here. The owner may want them ot
 - An order's bonus is 3 coins for each basket after its first. Orders don't expire, and the deck is
   used again in the same order when it runs out.
 - Worth and advice count only the orders in hand, and only ripening that's sure to happen, which is
-  one step for each lot that's left.
+  one step for each lot that's left. So late in a game, a basket marked "spare" may yet be placed.
+- A lot's worth supposes that baskets are placed as advised. It doesn't allow for keeping back one
+  that's marked "now!".
 - A computer trader gives up the profit they hoped for if one more step would cost more than it
   saves. They never see the player's call before making their own.
 - The rules can be read at the table or from the results. Enter, Escape or ? goes back, and the only

@@ -34,7 +34,7 @@ pub fn rules() {
     ui.text(
       "Place baskets before you go on, or keep them to ripen. Your last baskets are placed for "
         + "you. An order pays for each basket, and a bonus for its last. A lot's worth is what it "
-        + "adds to your orders."
+        + "adds to your orders, if you place baskets as advised."
     )
   })
 }

@@ -114,7 +114,8 @@ test "the rules come first and fit the screen, and nothing is bought behind them
   rules = screen_after(App.new(1), "b")
   expect rules.contains("Stalls take ripe fruit, which turns soft after 4 steps.")
   expect rules.contains("Your last baskets are\nplaced for you.")
-  expect rules.contains("adds to your orders.") and not rules.contains("…")
+  expect rules.contains("adds to your orders, if you place baskets as advised.")
+  expect not rules.contains("…")
   expect screen_after(App.new(1), "b\r").contains("For sale")
   expect screen_after(App.new(1), "\r?") == rules
 }
