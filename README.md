@@ -67,7 +67,11 @@ The orders:
 - An order leaves a hand just when it's complete, and the next card of the deck takes its place. The
   deck starts again when it runs out.
 - You can place baskets until you end the game, even after the last lot. A call of the price changes
-  your coins only if you bid and get the lot.
+  your coins only if you bid and get the lot. Neither that call nor going on to the next lot places
+  any of your baskets.
+- When the results show, nobody holds a basket that one of their orders would take and pay for.
+- Ending the game gives the same coins and winners whether or not you've just placed all that's
+  best placed now. It ripens no fruit, costs you nothing and changes nobody else's coins.
 
 A lot's worth, and the computer traders:
 - The plan for a trader's baskets can be followed, and no way of sharing them among the orders in
@@ -93,7 +97,9 @@ short of the screen and the keys. src/planning_spec.stet defines "the most" and 
 - The makeup of the deck and the lots, that a deal number gives the same cards, and that every game
   reaches its results.
 - The screen, the news and the keys. Each panel and the results are compared with the game behind
-  them, at every turn of several whole games. That includes the queue that's shown.
+  them, at every turn of several whole games. That includes the queue that's shown, and the
+  line about your last baskets.
+- That until the last Enter, only the keys a, 1, 2 and 3 place your baskets, and quitting doesn't.
 
 Indexes and arithmetic that the compiler couldn't prove safe are checked at run time, and so is that
 a planned move is accepted.
