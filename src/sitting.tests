@@ -170,7 +170,14 @@ test "at the results nobody holds a basket that's wanted, whether or not the pla
   passes: [Rate; 18],
   places_earlier: Bool,
 ) {
-  before = play_to_last_lot(seed, passes, places_earlier)
+  check_ending(play_to_last_lot(seed, passes, places_earlier))
+}
+
+test "in deal 2, a last basket is counted though its twin was placed with the same order" {
+  check_ending(play_to_last_lot(2, [0; 18], places_earlier: true))
+}
+
+fn check_ending(before: Sitting) {
   var hasty = copy before, careful = copy before
   hasty.go_on()
   game = hasty.game
@@ -185,7 +192,7 @@ test "at the results nobody holds a basket that's wanted, whether or not the pla
   careful.go_on()
   expect game == careful.game and careful.news == ""
 
-  placed = game.baskets.count(basket => not before.game.baskets.has(basket))
+  placed = game.orders.sum(order => order.filled) - before.game.orders.sum(order => order.filled)
   earned = game.traders[player].coins - before.game.traders[player].coins
   expect hasty.news == match placed {
     0 => ""
