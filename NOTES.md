@@ -13,6 +13,9 @@
 9. Ending the game gives the same coins and winners whether or not the player presses a just before.
 10. Until the Enter that ends the game, none of the player's baskets is placed unless they press a,
     1, 2 or 3.
+11. Nobody swaps twice for one boat, or into debt.
+12. A swap changes only that trader's one order, one card of the board and one coin. No basket moves
+    or ripens.
 
 ## Other rules
 - One person plays, against three computer traders.
@@ -38,7 +41,37 @@
   that's marked "now!".
 - A computer trader gives up the profit they hoped for if one more step would cost more than it
   saves. They never see the player's call before making their own.
-- The rules can be read at the table or from the results. Enter, Escape or ? goes back, and the only
-  other key that they take is q.
-- A new game plays the next deal number. A game isn't saved, so q asks first once one has begun.
+- The rules can be read at the table or from the results. They open at the first of two pages, and ←
+  and → turn them. Enter, Escape or ? goes back from either, and the only other key that they take
+  is q.
+- A new game plays the next deal number. A game isn't saved, so q asks first once one has begun,
+  with a bid, a pass or a swap.
 - In a window that's too small, the game waits and takes only q.
+
+## Swapping
+- The board's three cards are the next of the deck after the hands. The Enter that opens a later
+  boat's first lot discards them and draws three more. A completed order is replaced from the deck.
+- A swap costs 1 coin. A card from the board takes the number of the order that's given up, unfilled,
+  and the deck's next card fills the gap.
+- Each trader has one swap for each boat, which isn't carried over. The pause after a boat's third
+  lot still belongs to that boat.
+- A partly filled order may go. Its baskets stay used, their pay is kept, and its bonus is never paid.
+- Swapping takes no time, isn't a bid or a pass, and doesn't change the queue. The player can swap at
+  any price or in any pause, until the last lot has gone.
+- The player's swap places nothing. As after placing, the first basket that an order would take is
+  then selected.
+- A second swap, or one without a coin, is refused with the reason. If both apply, the reason is
+  that the swap has been used.
+- A swap's gain is how much it would raise this sum, less the coin: the most that the trader's
+  orders would pay for their baskets, as the advice counts it, plus the lot's worth at the price now
+  called, affordable or not. In a pause, that's the next lot at its opening price.
+- The computer traders consider swapping as each lot but the game's first opens, after any new board
+  is laid. They go in queue order, and each sees the board as the one before left it. One who may
+  swap makes the swap of greatest gain, if that's 7 or more, and at once places whatever is due. Ties
+  go to the lowest board number, then the lowest order number. They bid by the orders in hand alone.
+- s shows the board in place of the rivals' orders, with card 1 chosen each time. It shows the gains
+  even when the player can't swap. A swap, Escape or s closes it, and a refusal doesn't.
+- While the board is open, b, Space, Enter and a do nothing, and ↑ ↓ choose a card and not a basket.
+  It's still open after a look at the rules, or a q that's taken back.
+- The row of keys shows the best gain beside s, while the player may swap and it's above zero. After
+  the last lot, s does nothing and isn't listed.
