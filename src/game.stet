@@ -4,6 +4,7 @@ import ./cards { Deal, Fruit, OrderCard, Variety, lot_count, lots_per_boat, stag
 
 pub const seat_count = 4
 pub const hand_size = 3
+pub const board_size = 3
 pub const starting_coins = 30
 
 // A lot opens at this many coins for each basket, and each step takes one coin off each basket.
@@ -11,6 +12,7 @@ pub const opening_rate = 7
 
 pub type Seat = Int where 0 <= it < seat_count
 pub type Slot = Int where 0 <= it < hand_size
+pub type BoardSlot = Int where 0 <= it < board_size
 pub type Rate = Int where 0 <= it <= opening_rate
 
 pub const seats: [Seat; seat_count] = [0, 1, 2, 3]
@@ -37,8 +39,13 @@ pub type Game {
   // Every order that has been drawn. Its position here is its id.
   pub readonly orders: List<Order>,
   pub readonly traders: [Trader; seat_count],
+  // The ids of the orders on the board, from the top.
+  pub readonly board: [Size; board_size],
+  // The boat that the board was laid for. It's behind `lot` until the next boat's first lot opens.
+  pub readonly boat: Size = 0,
 }
   claim @lot <= lot_count
+  claim @boat * lots_per_boat <= @lot
   claim every basket in @baskets { basket.picked_at <= @clock }
   // Nobody is ever in debt.
   claim every trader in @traders { trader.coins >= 0 }
@@ -52,6 +59,7 @@ pub type Game {
   // No order takes more baskets than its card asks for.
   claim every order in @orders { order.filled <= order.card.baskets }
   claim hands_are_open_and_apart(@traders, @orders)
+  claim board_is_fresh_and_apart(@board, @traders, @orders)
   // The orders are drawn in the order of the deck, which starts again when it runs out.
   claim every id, order in @orders { order.card == @dealt.orders[id % @dealt.orders.size] }
   claim every method { @dealt == (old self).dealt }
@@ -67,6 +75,20 @@ spec fn hands_are_open_and_apart(traders: [Trader; seat_count], orders: [Order])
       and every other_seat: Seat, other_slot: Slot {
         traders[other_seat].hand[other_slot] != id or (other_seat == seat and other_slot == slot)
       }
+  }
+}
+
+// Each card on the board is unfilled, is there only once, and is in nobody's hand.
+spec fn board_is_fresh_and_apart(
+  board: [Size; board_size],
+  traders: [Trader; seat_count],
+  orders: [Order],
+) -> Bool {
+  every at: BoardSlot {
+    board[at] < orders.size
+      and orders[board[at]].filled == 0
+      and (every other: BoardSlot { other == at or board[other] != board[at] })
+      and every seat: Seat, slot: Slot { traders[seat].hand[slot] != board[at] }
   }
 }
 
@@ -99,18 +121,22 @@ pub fn Game.new(dealt: Deal) -> Game {
   claim result.baskets == boatload(dealt, 0, 0)
 
   // Everyone starts level with 30 coins, and the top twelve cards are dealt around the table.
-  claim result.orders.size == 12 and every order in result.orders { order.filled == 0 }
+  // The next three go on the board.
+  claim result.orders.size == 15 and every order in result.orders { order.filled == 0 }
+  claim result.board == [12, 13, 14] and result.boat == 0
   claim every seat: Seat {
     result.traders[seat].coins == 30
       and result.traders[seat].last_bought_at == 0
       and every slot: Slot { result.traders[seat].hand[slot] == seat + 4 * slot }
   }
 
+  in_hands = seat_count * hand_size
   Game {
     dealt,
     baskets: unload(dealt, 0, 0),
-    orders: List.filled_by(seat_count * hand_size, id => draw_order(dealt, id)),
+    orders: List.filled_by(in_hands + board_size, id => draw_order(dealt, id)),
     traders: [deal_in(0), deal_in(1), deal_in(2), deal_in(3)],
+    board: [in_hands, in_hands + 1, in_hands + 2],
   }
 }
 
@@ -239,7 +265,7 @@ pub fn Game.call(edit self, bidders: [Seat]) -> Outcome {
 
   // All the fruit ripens one step, wherever it is.
   claim if succeeds { @clock == was.clock + 1 }
-  claim @orders == was.orders
+  claim @orders == was.orders and @board == was.board and @boat == was.boat
 
   // The next boat unloads just what was dealt, as soon as the last lot of the one before has gone.
   claim @baskets[was.baskets.size..]
@@ -348,7 +374,7 @@ pub fn Game.place(edit self, seat: Seat, id: Size, slot: Slot) -> Size {
       and is_wanted(card, was.baskets[id], was.clock))
   claim if fails { self == was }
   claim @clock == was.clock and @lot == was.lot and @rate == was.rate
-  claim @baskets.size == was.baskets.size
+  claim @baskets.size == was.baskets.size and @board == was.board and @boat == was.boat
 
   // Only that basket moves, and only its owner is paid.
   claim if succeeds {
@@ -400,6 +426,31 @@ pub fn Game.place(edit self, seat: Seat, id: Size, slot: Slot) -> Size {
   }
 
   payment
+}
+
+pub fn Game.board_card(self, at: BoardSlot) -> OrderCard { @orders[@board[at]].card }
+
+// Lays a new board if the lot that's for sale is from a later boat than the board.
+pub fn Game.open_lot(edit self) {
+  proved require not @is_over()
+  spec was = old self
+  spec drawn = was.orders.size
+
+  claim @boat == was.lot / 3
+  claim if @boat == was.boat {
+    self == was
+  } else {
+    @board == [drawn, drawn + 1, drawn + 2]
+      and @orders.size == drawn + 3
+      and @orders[..drawn] == was.orders
+      and self == Game { ..was, orders: @orders, board: @board, boat: @boat }
+  }
+
+  if @lot / lots_per_boat == @boat { return }
+  @boat = @lot / lots_per_boat
+  top = @orders.size
+  @board = [top, top + 1, top + 2]
+  @orders.append(List.filled_by(board_size, at => draw_order(@dealt, top + at)))
 }
 
 // The traders who have the most coins. Once the game is over, they're its winners.

@@ -90,10 +90,27 @@ test "each basket is paid for, and the last brings the bonus and a new order" {
   expect game.traders[0].coins == 30 - 14 + 19 and game.store(0).is_empty()
 }
 
+// A deck in which each card is known by its pay.
+fn numbered(size: Size, card: OrderCard = ripe_dodo) -> List<OrderCard> {
+  List.filled_by(size, id => OrderCard { ..card, pay: 100 + id })
+}
+
+fn board_pay(game: Game) -> List<Int> { game.board[..].map(id => game.orders[id].card.pay) }
+
+test "the board is dealt after the hands, and laid again as each later boat's first lot opens" {
+  var game = game_of([dodo(0)], numbered(45))
+  for lot in 0..18 {
+    game.open_lot()
+    top = 112 + lot / 3 * 3
+    expect board_pay(game) == [top, top + 1, top + 2]
+    pass(edit game, 8)
+    expect board_pay(game) == [top, top + 1, top + 2]
+  }
+}
+
 test "a complete order is replaced by the next card, and the deck starts again when it runs out" {
-  // Each card is known by its pay. The first twelve are dealt, which leaves two.
-  deck = List.filled_by(14, id => OrderCard { ..ripe_dodo, pay: 100 + id })
-  var game = game_of([dodo(6), dodo(6), dodo(6), dodo(6)], deck)
+  // The hands and the board take fifteen cards, which leaves two.
+  var game = game_of([dodo(6), dodo(6), dodo(6), dodo(6)], numbered(17))
   _ = game.call([0])
   var drawn = List<Int>()
   for id in 0..4 {
@@ -101,7 +118,7 @@ test "a complete order is replaced by the next card, and the deck starts again w
     drawn.push(game.hand(0)[1].card.pay)
   }
 
-  expect drawn == [112, 113, 100, 101]
+  expect drawn == [115, 116, 100, 101]
   expect game.hand(0).map(order => order.card.pay) == [100, 101, 108]
 }
 

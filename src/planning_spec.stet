@@ -187,15 +187,18 @@ pub spec fn holds_wanted_basket(game: Game, seat: Seat) -> Bool {
   }
 }
 
-// Whether the auction and all the other traders are just as they were.
-pub spec fn only_changes(before: Game, after: Game, seat: Seat) -> Bool {
+// Whether the auction and this trader are just as they were.
+pub spec fn leaves_alone(before: Game, after: Game, seat: Seat) -> Bool {
   after.clock == before.clock
     and after.lot == before.lot
     and after.rate == before.rate
-    and every other: Seat {
-      other == seat
-        or (after.traders[other] == before.traders[other]
-          and hand_of(after, other) == hand_of(before, other)
-          and held_by(after, other) == held_by(before, other))
-    }
+    and after.traders[seat] == before.traders[seat]
+    and hand_of(after, seat) == hand_of(before, seat)
+    and held_by(after, seat) == held_by(before, seat)
+}
+
+// Whether the auction and all the other traders are just as they were.
+pub spec fn only_changes(before: Game, after: Game, seat: Seat) -> Bool {
+  after.boat == before.boat
+    and every other: Seat { other == seat or leaves_alone(before, after, other) }
 }

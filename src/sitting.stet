@@ -4,7 +4,9 @@ part proofs/sitting
 import ./cards { Fruit, stage_at }
 import ./game { Game, Outcome, Seat, Slot }
 import ./planning { has_nothing_due, place_due_baskets }
-import ./planning_spec { hand_of, holds_wanted_basket, only_changes, worth_on_delivery }
+import ./planning_spec {
+  hand_of, holds_wanted_basket, leaves_alone, only_changes, worth_on_delivery,
+}
 import ./rivals { Rival }
 
 pub const player: Seat = 0
@@ -28,6 +30,8 @@ pub type Sitting {
   // The bidding stops after the last lot, the results never come before it, and then they stand.
   claim if @phase is :bidding { not @game.is_over() }
   claim if @phase is :finished { @game.is_over() }
+  // The pause after a boat's third lot still belongs to that boat.
+  claim @game.boat == (if @phase is :bidding { @game.lot } else { @game.lot - 1 }) / 3
   claim every method {
     if (old self).phase is :finished { @phase is :finished and @game == (old self).game }
   }
@@ -39,7 +43,7 @@ pub type Sitting {
   }
 
 pub fn Sitting.new(game: Game) -> Sitting {
-  proved require not game.is_over()
+  proved require game.lot == 0
   proved require every basket in game.baskets { basket.place is :in_lot(_) }
 
   Sitting { game, news: "The first boat is in. Karibu!" }
@@ -142,6 +146,7 @@ fn place_for_rivals(edit game: Game) -> List<(Rival, Int)> {
   }
 
   claim game.clock == (old game).clock and game.lot == (old game).lot
+  claim game.boat == (old game).boat
   claim game.traders[player] == (old game).traders[player]
   claim hand_of(game, player) == hand_of(old game, player)
 
@@ -171,17 +176,20 @@ pub fn Sitting.go_on(edit self) {
   claim if was.phase is :after_lot(_) { @phase is not :after_lot(_) } else { @phase == was.phase }
 
   // Until the game ends, the player may be keeping a basket on purpose.
-  claim if was.phase is :after_lot(_) and was.game.is_over() {
+  claim if was.phase is not :after_lot(_) {
+    @game == was.game
+  } else if was.game.is_over() {
     only_changes(was.game, @game, player)
       and @game.traders[player].coins >= was.game.traders[player].coins
   } else {
-    @game == was.game
+    leaves_alone(was.game, @game, player)
   }
 
-  claim if has_nothing_due(was.game, player) { @game == was.game }
+  claim if was.game.is_over() and has_nothing_due(was.game, player) { @game == was.game }
 
   if @phase is not :after_lot(_) { return }
   if not @game.is_over() {
+    @game.open_lot()
     @phase = :bidding
     @news = ""
     return

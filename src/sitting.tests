@@ -1,14 +1,15 @@
 import ./cards { Lot, OrderCard, deal }
-import ./fixtures { dodo, game_of, green_pair, ngowe, ripe_dodo, soft_single }
+import ./fixtures { dodo, game_of, green_pair, ngowe, recorded_game, ripe_dodo, soft_single }
 import ./game { Rate, seats, starting_coins }
 import ./planning { lot_worth, plan_for_store }
 
 const unwanted = OrderCard { ..ripe_dodo, variety: :boribo }
 
-// The player holds an order of each kind, and the rivals want nothing that's for sale.
+// The player holds an order of each kind, and the rivals want nothing that's for sale. Nor do the
+// six boards, after which the deck starts again.
 fn alone_with(lot: Lot) -> Sitting {
   hands = [green_pair, ripe_dodo, soft_single].flat_map(card => [card] + List.filled(3, unwanted))
-  Sitting.new(game_of(lot, hands))
+  Sitting.new(game_of(lot, hands + List.filled(18, unwanted)))
 }
 
 test "a pass lowers the price" {
@@ -27,6 +28,18 @@ test "a second bid doesn't buy the next lot" {
   expect sitting.game.clock == 1
   sitting.go_on()
   expect sitting.phase == :bidding
+}
+
+test "the board stays through the pause after a boat's third lot, and going on lays a new one" {
+  var sitting = alone_with([dodo(0)])
+  for _ in 0..3 {
+    sitting.go_on()
+    sitting.bid()
+  }
+
+  expect sitting.game.board == [12, 13, 14]
+  sitting.go_on()
+  expect sitting.game.board == [15, 16, 17]
 }
 
 test "a bid that the player can't cover costs no turn" {
@@ -149,8 +162,8 @@ test "whatever the player does, the game can be played to a result that then sta
 
 // Plays until the last lot has gone. At each lot, the player passes as often as `passes` says, and
 // then bids as soon as they can pay. They never place what the last lot brings.
-fn play_to_last_lot(seed: Int, passes: [Rate; 18], places_earlier: Bool) -> Sitting {
-  var sitting = Sitting.new(Game.new(deal(seed)))
+fn play_to_last_lot(start: Game, passes: [Rate; 18], places_earlier: Bool) -> Sitting {
+  var sitting = Sitting.new(start)
   while not sitting.game.is_over() {
     if places_earlier { sitting.place_all() }
     sitting.go_on()
@@ -170,11 +183,11 @@ test "at the results nobody holds a basket that's wanted, whether or not the pla
   passes: [Rate; 18],
   places_earlier: Bool,
 ) {
-  check_ending(play_to_last_lot(seed, passes, places_earlier))
+  check_ending(play_to_last_lot(Game.new(deal(seed)), passes, places_earlier))
 }
 
 test "in deal 2, a last basket is counted though its twin was placed with the same order" {
-  check_ending(play_to_last_lot(2, [0; 18], places_earlier: true))
+  check_ending(play_to_last_lot(recorded_game(2), [0; 18], places_earlier: true))
 }
 
 fn check_ending(before: Sitting) {
@@ -222,15 +235,15 @@ test "a rival collects all that they valued a lot at, however the player bids" (
   seed: Int,
   player_bids: List<Bool>,
 ) {
-  check_rivals_collect(seed, player_bids)
+  check_rivals_collect(Game.new(deal(seed)), player_bids)
 }
 
 test "a rival collects what they valued in deal 15, where a kept basket was once counted on" {
-  check_rivals_collect(15, [])
+  check_rivals_collect(recorded_game(15), [])
 }
 
 test "in deal 102280, Amina waits for the last lot, since a step saves more than it costs" {
-  var sitting = Sitting.new(Game.new(deal(102_280)))
+  var sitting = Sitting.new(recorded_game(102_280))
   while sitting.game.lot < 17 {
     sitting.pass()
     sitting.go_on()
@@ -242,8 +255,8 @@ test "in deal 102280, Amina waits for the last lot, since a step saves more than
   expect lot_worth(sitting.game, 1) - sitting.game.price() > lot_worth(opening, 1) - opening.price()
 }
 
-fn check_rivals_collect(seed: Int, player_bids: [Bool]) {
-  var sitting = Sitting.new(Game.new(deal(seed)))
+fn check_rivals_collect(start: Game, player_bids: [Bool]) {
+  var sitting = Sitting.new(start)
   while sitting.phase is :bidding {
     game = sitting.game
     var expected = seats.map(seat => prospects(game, seat))

@@ -1,10 +1,14 @@
 // A Session runs the view with no terminal.
 import ./cards { OrderCard, stage_at }
-import ./fixtures { dodo, game_of, green_pair, ngowe, ripe_dodo }
+import ./fixtures { dodo, game_of, green_pair, ngowe, recorded_game, ripe_dodo }
 import ./game { Basket, Order, Place, Seat, seats }
 import ./planning { lot_worth, plan_for_store }
 
 fn app_with(game: Game) -> App { App { deal_number: 7, sitting: Sitting.new(game) } }
+
+fn recorded_app(deal_number: u32) -> App {
+  App { deal_number, sitting: Sitting.new(recorded_game(deal_number)) }
+}
 
 fn render(edit session: ui.Session, edit app: App) -> Text {
   session.render((edit provider) => with ui.View = edit provider { show(edit app) }).text()
@@ -44,8 +48,8 @@ test "in deal 592, the last boat's lot is worth what the screen foretold for its
     keys.add("a ".repeat(passes) + "aba\r")
   }
 
-  early = screen_after(new_game(592), keys)
-  later = screen_after(new_game(592), keys + "a ".repeat(3))
+  early = screen_after(recorded_app(592), keys)
+  later = screen_after(recorded_app(592), keys + "a ".repeat(3))
   expect early.contains("Price ▸ 21 18 15 12 9") and later.contains("Price ▸ 12 9")
   expect later.contains("Worth 7 7 ")
   expect early.contains("Worth 11 11 11 7 7")
@@ -145,7 +149,7 @@ test "Enter says that it will end the game, after the last lot alone" {
 // The keys that play a deal until its last lot has gone. A bid is a boat, a lot and a price. The
 // player passes at every other price, and presses a after every call but the last.
 fn keys_to_last_lot(deal_number: u32, bids: [(Int, Int, Int)]) -> Text {
-  var sitting = new_game(deal_number).sitting, keys = ""
+  var sitting = recorded_app(deal_number).sitting, keys = ""
   loop {
     game = sitting.game
     is_bid = bids.has((game.lot / 3 + 1, game.lot % 3 + 1, game.price()))
@@ -160,7 +164,7 @@ fn keys_to_last_lot(deal_number: u32, bids: [(Int, Int, Int)]) -> Text {
 }
 
 fn screen_after_last_lot(deal_number: u32, bids: [(Int, Int, Int)], keys: Str) -> Text {
-  screen_after(new_game(deal_number), keys_to_last_lot(deal_number, bids) + keys)
+  screen_after(recorded_app(deal_number), keys_to_last_lot(deal_number, bids) + keys)
 }
 
 // The lines of the results between the picture and the deal number, without their bars.
