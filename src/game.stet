@@ -6,6 +6,7 @@ pub const seat_count = 4
 pub const hand_size = 3
 pub const board_size = 3
 pub const starting_coins = 30
+pub const swap_cost = 1
 
 // A lot opens at this many coins for each basket, and each step takes one coin off each basket.
 pub const opening_rate = 7
@@ -25,8 +26,13 @@ pub data Basket { variety: Variety, picked_at: Int, place: Place }
 
 pub data Order { card: OrderCard, filled: Size = 0 }
 
-// `hand` has the ids of the trader's open orders.
-pub data Trader { hand: [Size; hand_size], coins: Int = starting_coins, last_bought_at: Int = 0 }
+// `hand` has the ids of the trader's open orders, and `swapped_for` is the boat of their last swap.
+pub data Trader {
+  hand: [Size; hand_size],
+  coins: Int = starting_coins,
+  last_bought_at: Int = 0,
+  swapped_for: Size? = none,
+}
 
 pub type Game {
   dealt: Deal,
@@ -63,6 +69,17 @@ pub type Game {
   // The orders are drawn in the order of the deck, which starts again when it runs out.
   claim every id, order in @orders { order.card == @dealt.orders[id % @dealt.orders.size] }
   claim every method { @dealt == (old self).dealt }
+  // A swap that has been used only comes back with a later boat, and no boat comes round again.
+  claim every method { @boat >= (old self).boat }
+  claim every method {
+    every seat: Seat {
+      if (old self).traders[seat].swapped_for == @boat { @traders[seat].swapped_for == @boat }
+    }
+  }
+  // Nobody's swap is used up before its boat is in.
+  claim every trader in @traders {
+    if trader.swapped_for is some(boat) { boat <= @boat }
+  }
   // No basket is lost, changes its variety or gets a clock of its own, and one that has been placed
   // stays with that order.
   claim every method { keeps_baskets((old self).baskets, @baskets) }
@@ -127,6 +144,7 @@ pub fn Game.new(dealt: Deal) -> Game {
   claim every seat: Seat {
     result.traders[seat].coins == 30
       and result.traders[seat].last_bought_at == 0
+      and result.traders[seat].swapped_for is none
       and every slot: Slot { result.traders[seat].hand[slot] == seat + 4 * slot }
   }
 
@@ -292,7 +310,7 @@ pub fn Game.call(edit self, bidders: [Seat]) -> Outcome {
             and buyer <= seat)
       })
       and @traders[buyer] == Trader {
-        hand: was.traders[buyer].hand,
+        ..was.traders[buyer],
         coins: was.traders[buyer].coins - price,
         last_bought_at: @clock,
       }
@@ -384,6 +402,7 @@ pub fn Game.place(edit self, seat: Seat, id: Size, slot: Slot) -> Size {
       })
       and @traders[seat].coins == was.traders[seat].coins + result
       and @traders[seat].last_bought_at == was.traders[seat].last_bought_at
+      and @traders[seat].swapped_for == was.traders[seat].swapped_for
       and every other: Seat { other == seat or @traders[other] == was.traders[other] }
   }
 
@@ -451,6 +470,55 @@ pub fn Game.open_lot(edit self) {
   top = @orders.size
   @board = [top, top + 1, top + 2]
   @orders.append(List.filled_by(board_size, at => draw_order(@dealt, top + at)))
+}
+
+pub fn Game.has_swapped(self, seat: Seat) -> Bool { @traders[seat].swapped_for == @boat }
+
+pub type SwapRefusal = auction_over | already_swapped | no_coin
+
+fn Game.swap_refusal(self, seat: Seat) -> SwapRefusal? {
+  if @is_over() { return :auction_over }
+  if @has_swapped(seat) { return :already_swapped }
+  if @traders[seat].coins < swap_cost { :no_coin } else { none }
+}
+
+pub fn Game.may_swap(self, seat: Seat) -> Bool {
+  claim result == (@lot < 18 and @traders[seat].swapped_for != @boat and @traders[seat].coins >= 1)
+
+  @swap_refusal(seat) is none
+}
+
+// Gives up the order in `slot` for the board's card at `at`. Swapping takes no time.
+pub fn Game.swap(edit self, seat: Seat, at: BoardSlot, slot: Slot) {
+  spec was = old self
+  spec trader = was.traders[seat]
+
+  claim succeeds == was.may_swap(seat)
+  claim if fails { self == was }
+
+  // Only that order, that card of the board and one coin change. No basket moves or ripens.
+  claim self == Game { ..was, orders: @orders, traders: @traders, board: @board }
+  claim every other: Seat { other == seat or @traders[other] == was.traders[other] }
+  claim if succeeds {
+    @traders[seat].coins == trader.coins - 1
+      and @traders[seat].last_bought_at == trader.last_bought_at
+      and @traders[seat].swapped_for == @boat
+      and (every each: Slot {
+        @traders[seat].hand[each] == if each == slot { was.board[at] } else { trader.hand[each] }
+      })
+      and (every each: BoardSlot {
+        @board[each] == if each == at { was.orders.size } else { was.board[each] }
+      })
+      and @orders.size == was.orders.size + 1
+      and every id, order in was.orders { @orders[id] == order }
+  }
+
+  if @swap_refusal(seat) is some(reason) { fail reason }
+  @traders[seat].coins -= swap_cost
+  @traders[seat].swapped_for = @boat
+  @traders[seat].hand[slot] = @board[at]
+  @board[at] = @orders.size
+  @orders.push(draw_order(@dealt, @orders.size))
 }
 
 // The traders who have the most coins. Once the game is over, they're its winners.

@@ -122,6 +122,64 @@ test "a complete order is replaced by the next card, and the deck starts again w
   expect game.hand(0).map(order => order.card.pay) == [100, 101, 108]
 }
 
+test "a swap costs a coin, and the deck's next card fills the gap on the board" {
+  var game = game_of([dodo(0)], numbered(45))
+  game.swap(2, 1, 0)
+  expect game.hand(2).map(order => order.card.pay) == [113, 106, 110]
+  expect board_pay(game) == [112, 115, 114]
+  expect game.traders.map(trader => trader.coins) == [30, 30, 29, 30]
+  expect game.clock == 0 and game.price() == 7 and game.queue() == [0, 1, 2, 3]
+}
+
+test "a partly filled order that's given up keeps its baskets, and never pays its bonus" {
+  var game = game_of([dodo(0), dodo(0)], [green_pair])
+  _ = game.call([0])
+  _ = game.place(0, 0, 0)
+  game.swap(0, 0, 0)
+  expect game.hand(0)[0].filled == 0 and game.store(0) == [1]
+  expect game.place(0, 0, 0) fails :not_in_store
+  expect game.place(0, 1, 0) == 8 and game.traders[0].coins == 30 - 14 + 8 - 1 + 8
+}
+
+test "each trader has one swap until the next boat's first lot opens, and can't save it up" {
+  var game = game_of([dodo(0)])
+  game.swap(0, 0, 0)
+  pass(edit game, 3 * 8)
+  before = game
+  expect game.swap(0, 1, 1) fails :already_swapped
+  expect game == before
+
+  game.open_lot()
+  for seat in seats {
+    game.swap(seat, 0, 0)
+    game.open_lot()
+    expect game.swap(seat, 0, 0) fails :already_swapped
+  }
+}
+
+test "a trader can swap with their last coin, but not without one" {
+  var game = game_of([dodo(0), dodo(0), dodo(0), dodo(0)])
+  _ = game.call([1])
+  for coins_left in [1, 0] {
+    game.swap(1, 0, 0)
+    expect game.traders[1].coins == coins_left
+    pass(edit game, 3 * 8)
+    game.open_lot()
+  }
+
+  before = game
+  expect game.swap(1, 0, 0) fails :no_coin
+  expect game == before
+}
+
+test "there's no swapping after the last lot" {
+  var game = game_of([dodo(0)])
+  pass(edit game, 18 * 8 - 1)
+  game.swap(0, 0, 0)
+  pass(edit game, 1)
+  expect game.swap(1, 0, 0) fails :auction_over
+}
+
 test "a basket can't be placed twice" {
   var game = game_of([dodo(0)], [green_pair])
   _ = game.call([0])
