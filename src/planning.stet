@@ -3,7 +3,7 @@
 part proofs/planning
 
 import ./cards { Fruit, OrderCard, lot_count }
-import ./game { Game, Order, Seat, Slot, hand_size }
+import ./game { BoardSlot, Game, Order, Seat, Slot, board_size, hand_size, swap_cost }
 import ./planning_spec {
   added_by, can_follow, could_take, earnings, filled_after, follows_plan, fruit_at, hand_of,
   held_by, holds_wanted_basket, is_useless_on_delivery, keeps_to_plan, kept_after, most_by_placing,
@@ -154,20 +154,20 @@ fn Holding.after_step(self, steps_left: Size) -> Holding {
 
 // What a trader would have when the lot arrives, if it's sold after this many passes. Until then
 // they can't count on the lot or on the passes, so at each step they follow that step's plan.
-fn holding_on_delivery(game: Game, seat: Seat, passes: Size) -> Holding {
-  spec held = held_by(game, seat).map(basket => fruit_at(basket, game.clock))
-  spec hand = hand_of(game, seat)
-  claim keeps_to_plan(held, hand, result, passes + 1, 18 - game.lot)
+fn holding_on_delivery(held: [Fruit], hand: [Order], passes: Size, steps_left: Size) -> Holding {
+  require hand.size == hand_size
+
+  claim keeps_to_plan(held, hand, result, passes + 1, steps_left)
   claim result.hand.map(order => order.card) == hand.map(order => order.card)
-  claim if passes == 0 and has_nothing_due(game, seat) {
+  claim if passes == 0 and plan_waits(held, hand, steps_left) {
     result.fruit == kept_after(held, []) and result.hand == hand
   }
 
-  var holding = Holding { fruit: fruit_in_store(game, seat), hand: game.hand(seat) }
+  var holding = Holding { fruit: held, hand }
   for step in 0..passes + 1 {
-    invariant keeps_to_plan(held, hand, holding, step, 18 - game.lot)
+    invariant keeps_to_plan(held, hand, holding, step, steps_left)
 
-    holding = holding.after_step(sure_steps_left(game))
+    holding = holding.after_step(steps_left)
   }
 
   holding
@@ -178,7 +178,8 @@ fn holding_on_delivery(game: Game, seat: Seat, passes: Size) -> Holding {
 pub fn lot_worth(game: Game, seat: Seat, passes: Size = 0) -> Int {
   require not game.is_over()
 
-  spec holding = holding_on_delivery(game, seat, passes)
+  spec held = held_by(game, seat).map(basket => fruit_at(basket, game.clock))
+  spec holding = holding_on_delivery(held, hand_of(game, seat), passes, 18 - game.lot)
   claim result == added_by(game, game.clock + passes + 1, holding.fruit, holding.hand)
   claim if passes == 0 and has_nothing_due(game, seat) { result == worth_on_delivery(game, seat) }
 
@@ -187,7 +188,23 @@ pub fn lot_worth(game: Game, seat: Seat, passes: Size = 0) -> Int {
   claim result >= 0
   claim if is_useless_on_delivery(game, seat, passes) { result == 0 }
 
-  Holding { fruit: kept, hand } = holding_on_delivery(game, seat, passes)
+  worth_to(game, fruit_in_store(game, seat), game.hand(seat), passes)
+}
+
+// The same for a trader with this fruit and these orders.
+fn worth_to(game: Game, held: [Fruit], orders: [Order], passes: Size) -> Int {
+  require not game.is_over() and orders.size == hand_size
+
+  spec holding = holding_on_delivery(held, orders, passes, 18 - game.lot)
+  claim result == added_by(game, game.clock + passes + 1, holding.fruit, holding.hand)
+  claim result >= 0
+  claim if every fruit in on_sale(game, game.clock + passes + 1), order in orders {
+    not could_take(order.card, fruit, 18 - game.lot - 1)
+  } {
+    result == 0
+  }
+
+  Holding { fruit: kept, hand } = holding_on_delivery(held, orders, passes, sure_steps_left(game))
   bought = game.fruit_in_lot(game.lot).map(fruit => fruit.after(passes + 1))
   steps_left = sure_steps_left(game) - 1
 
@@ -195,6 +212,62 @@ pub fn lot_worth(game: Game, seat: Seat, passes: Size = 0) -> Int {
   prove bought == on_sale(game, game.clock + passes + 1)
   proof more_never_pays_less(kept, bought, cards, hand.map(order => order.filled), steps_left)
   best_plan(kept + bought, hand, steps_left).coins - best_plan(kept, hand, steps_left).coins
+}
+
+// The sum that a swap is meant to raise: what these orders would pay for this fruit, and the worth
+// of the lot at the price now called.
+fn outlook(game: Game, held: [Fruit], hand: [Order]) -> Int {
+  require not game.is_over() and hand.size == hand_size
+
+  best_plan(held, hand, sure_steps_left(game)).coins + worth_to(game, held, hand, 0)
+}
+
+// A gain for each card on the board, against each order in the hand.
+pub type Gains = [[Int; hand_size]; board_size]
+
+// How much each swap would raise a trader's outlook, less its cost, whether or not they may swap.
+pub fn swap_gains(game: Game, seat: Seat) -> Gains {
+  require not game.is_over()
+
+  held = fruit_in_store(game, seat)
+  hand = game.hand(seat)
+  before = outlook(game, held, hand)
+  var gains: Gains = [[0; hand_size]; board_size]
+  for at in 0..board_size {
+    for slot in 0..hand_size {
+      var swapped = copy hand
+      swapped[slot] = Order { card: game.board_card(at) }
+      gains[at][slot] = outlook(game, held, swapped) - before - swap_cost
+    }
+  }
+
+  gains
+}
+
+// Give up the order in `slot` for the board's card at `at`.
+pub data Swap { at: BoardSlot, slot: Slot, gain: Int }
+
+// The swap of greatest gain, if the trader may swap. Ties go to the lowest board number, and then
+// to the lowest order number.
+pub fn best_swap(game: Game, seat: Seat) -> Swap? {
+  claim (result is not none) == game.may_swap(seat)
+  claim if result is some(best) {
+    gains = swap_gains(game, seat)
+    best.gain == gains[best.at][best.slot] and every at: BoardSlot, slot: Slot {
+      (-best.gain, best.at, best.slot) <= (-gains[at][slot], at, slot)
+    }
+  }
+
+  if not game.may_swap(seat) { return none }
+  gains = swap_gains(game, seat)
+  var best = Swap { at: 0, slot: 0, gain: gains[0][0] }
+  for at in 0..board_size {
+    for slot, gain in gains[at] {
+      if gain > best.gain { best = Swap { at, slot, gain } }
+    }
+  }
+
+  best
 }
 
 fn hand_after(hand: [Order], made: [Move]) -> List<Order> {
