@@ -1,6 +1,6 @@
 // The computer traders. They see only what's face up, and never the player's call.
 import ./game { Game, Seat, seats }
-import ./planning { has_nothing_due, lot_worth }
+import ./planning { Swap, best_swap, has_nothing_due, lot_worth }
 import ./planning_spec { worth_on_delivery }
 
 // `margin` is the percentage of a lot's worth that the trader hopes to keep. One who watches the
@@ -54,4 +54,16 @@ pub fn bidders(game: Game) -> List<Seat> {
   claim every rival in Rival.all { result.has(rival.seat) == rival.bids(game) }
 
   Rival.all.filter(rival => rival.bids(game)).map(rival => rival.seat)
+}
+
+const least_gain_to_swap = 7
+
+// The swap that a computer trader makes as a lot opens, if any.
+pub fn chosen_swap(game: Game, seat: Seat) -> Swap? {
+  spec best = best_swap(game, seat)
+  claim result == if best is some(swap) and swap.gain >= 7 { best } else { none }
+  claim if result is not none { game.may_swap(seat) }
+
+  swap = try best_swap(game, seat)
+  if swap.gain >= least_gain_to_swap { swap } else { none }
 }

@@ -59,6 +59,15 @@ test "a rival with too few coins passes, however good the lot" {
   expect not Rival.amina.bids(game) and Rival.baraka.bids(game)
 }
 
+test "a rival swaps for a gain of 7, but not for 6" {
+  (pay, swap): (Size, Swap?) = each((7, none), (8, Swap { at: 2, slot: 0, gain: 7 }))
+  game = game_of(
+    [dodo(0)],
+    List.filled(14, OrderCard { ..ripe_dodo, variety: :ngowe }) + [OrderCard { ..ripe_dodo, pay }],
+  )
+  expect chosen_swap(game, each(Rival.all).seat) == swap
+}
+
 test "every rival wins some games, and so does a player who bids with care" {
   var wins = [0; 4]
   for seed in 0..60 {

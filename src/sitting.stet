@@ -169,7 +169,8 @@ fn place_for_rivals(edit game: Game) -> List<(Rival, Int)> {
 
 fn Sitting.add_news(edit self, sentence: Str) { @news = "{@news} {sentence}".trim() }
 
-// Goes on to the next lot. After the last, it places the player's baskets and ends the game.
+// Goes on to the next lot, and lets the rivals swap. After the last, it places the player's
+// baskets and ends the game.
 pub fn Sitting.go_on(edit self) {
   spec was = old self
 
@@ -190,8 +191,9 @@ pub fn Sitting.go_on(edit self) {
   if @phase is not :after_lot(_) { return }
   if not @game.is_over() {
     @game.open_lot()
+    swaps = swap_for_rivals(edit @game)
     @phase = :bidding
-    @news = ""
+    @news = swaps.map(((seat, earned)) => swap_news(seat, earned)).join(" ")
     return
   }
 
@@ -202,6 +204,34 @@ pub fn Sitting.go_on(edit self) {
     1 => "Your last basket was placed, and earned {earned}."
     else => "Your last {placed} baskets were placed, and earned {earned}."
   }
+}
+
+// Gives each rival a turn at the board, and returns those who swapped and what they then earned.
+fn swap_for_rivals(edit game: Game) -> List<(Seat, Int)> {
+  proved require every seat: Seat { seat == player or has_nothing_due(game, seat) }
+
+  claim every seat: Seat { seat == player or has_nothing_due(game, seat) }
+  claim leaves_alone(old game, game, player) and game.boat == (old game).boat
+
+  var swaps = List<(Seat, Int)>()
+  for seat in game.queue() {
+    invariant every other: Seat { other == player or has_nothing_due(game, other) }
+    invariant leaves_alone(old game, game, player) and game.boat == (old game).boat
+
+    if seat == player { continue }
+    swap = rivals.chosen_swap(game, seat) else continue
+    game.swap(seat, swap.at, swap.slot) catch refusal {
+      panic("a rival's swap was refused: {refusal}")
+    }
+
+    swaps.push((seat, place_due_baskets(edit game, seat)))
+  }
+
+  swaps
+}
+
+fn swap_news(seat: Seat, earned: Int) -> Text {
+  "{name_of(seat)} swaps an order" + if earned > 0 { " and earns {earned}." } else { "." }
 }
 
 // Places the baskets that are due for the player, and returns how many and what they earned.

@@ -1,7 +1,8 @@
+import arrays
 import ./cards { Lot, OrderCard, deal }
 import ./fixtures { dodo, game_of, green_pair, ngowe, recorded_game, ripe_dodo, soft_single }
 import ./game { Rate, seats, starting_coins }
-import ./planning { lot_worth, plan_for_store }
+import ./planning { Swap, best_swap, lot_worth, plan_for_store, swap_gains }
 
 const unwanted = OrderCard { ..ripe_dodo, variety: :boribo }
 
@@ -256,7 +257,7 @@ test "in deal 102280, Amina waits for the last lot, since a step saves more than
 }
 
 fn check_rivals_collect(start: Game, player_bids: [Bool]) {
-  var sitting = Sitting.new(start)
+  var sitting = Sitting.new(start), spent_on_swaps = [0; 4]
   while sitting.phase is :bidding {
     game = sitting.game
     var expected = seats.map(seat => prospects(game, seat))
@@ -275,11 +276,109 @@ fn check_rivals_collect(start: Game, player_bids: [Bool]) {
       expect prospects(sitting.game, rival.seat) >= expected[rival.seat]
     }
 
+    // A swap costs a coin and what the old order would have paid, for a lot that may go elsewhere.
+    paused = sitting.game
     sitting.go_on()
+    for seat in seats {
+      if sitting.game.traders[seat].swapped_for == paused.traders[seat].swapped_for { continue }
+      spent_on_swaps[seat] += max(prospects(paused, seat) - prospects(sitting.game, seat), 0)
+    }
   }
 
   expect sitting.phase == :finished
   for rival in Rival.all {
-    expect sitting.game.traders[rival.seat].coins >= starting_coins
+    expect sitting.game.traders[rival.seat].coins >= starting_coins - spent_on_swaps[rival.seat]
   }
+}
+
+// A plain model of the rivals' turns at the board, which really makes each swap to find its gain.
+// It returns the news.
+fn model_swaps(edit game: Game) -> Text {
+  var news = List<Text>()
+  for seat in seats[1..].sorted_by(seat => game.traders[seat].last_bought_at) {
+    var to_beat = prospects(game, seat) + lot_worth(game, seat) + 6, best: Game? = none
+    for at in 0..3 {
+      for slot in 0..3 {
+        var tried = copy game
+        tried.swap(seat, at, slot) catch _ { continue }
+        sum = prospects(tried, seat) + lot_worth(tried, seat)
+        if sum > to_beat { (to_beat, best) = (sum, tried) }
+      }
+    }
+
+    game = best else continue
+    earned = place_due_baskets(edit game, seat)
+    ending = if earned == 0 { "." } else { " and earns {earned}." }
+    news.push("{name_of(seat)} swaps an order{ending}")
+  }
+
+  news.join(" ")
+}
+
+test "the rivals swap just as a lot opens, and as the plain model does" (
+  seed: Int,
+  player_bids: List<Bool>,
+) {
+  var sitting = Sitting.new(Game.new(deal(seed)))
+  loop {
+    board = sitting.game.board
+    if player_bids.get(sitting.game.clock) == true { sitting.bid() }
+    sitting.pass()
+    expect sitting.game.board == board
+    if sitting.game.is_over() { break }
+    if sitting.phase is :bidding { continue }
+
+    var model = copy sitting.game
+    model.open_lot()
+    news = model_swaps(edit model)
+    sitting.go_on()
+    expect sitting.game == model and sitting.news == news
+  }
+}
+
+fn pass_lot(edit sitting: Sitting) {
+  while sitting.phase is :bidding { sitting.pass() }
+}
+
+fn card_text(card: OrderCard) -> Text {
+  "{card.customer.wants.name} {card.variety?.title else "any"} {card.baskets}"
+}
+
+fn board_text(game: Game) -> Text {
+  game.board[..].map(id => card_text(game.orders[id].card)).join(", ")
+}
+
+fn purses(game: Game) -> [Int; 4] { arrays.map(game.traders, trader => trader.coins) }
+
+test "in deal 5, Baraka swaps first, and Amina takes the card that fills the gap" {
+  var sitting = Sitting.new(Game.new(deal(5)))
+  pass_lot(edit sitting)
+  expect sitting.phase is :after_lot(hammer) and hammer.outcome == :sold(1, 12)
+  expect sitting.game.traders[1].coins == 37
+
+  var by_hand = copy sitting.game
+  expect best_swap(by_hand, 2) == Swap { at: 1, slot: 0, gain: 7 }
+  by_hand.swap(2, 1, 0)
+  gains = swap_gains(by_hand, 1)
+  expect [gains[1][0], gains[2][0], gains[1][2]] == [14, 14, 14]
+
+  sitting.go_on()
+  game = sitting.game
+  expect sitting.news == "Baraka swaps an order. Amina swaps an order and earns 6."
+  expect card_text(game.hand(2)[0].card) == "ripe Boribo 1"
+  expect card_text(game.hand(1)[0].card) == "ripe any 2"
+  expect purses(game) == [30, 42, 29, 30]
+  expect board_text(game) == "ripe Ngowe 2, soft Ngowe 3, ripe any 2"
+}
+
+test "in deal 7, each rival swaps five times if the player only passes" {
+  var sitting = Sitting.new(Game.new(deal(7))), news = ""
+  for _ in 0..18 {
+    pass_lot(edit sitting)
+    sitting.go_on()
+    news.add(sitting.news)
+  }
+
+  expect Rival.all.all(rival => news.count("{rival.title} swaps") == 5)
+  expect sitting.phase == :finished and purses(sitting.game) == [30, 59, 66, 84]
 }

@@ -136,8 +136,8 @@ test "the results name the winner, or all who tie" {
   expect screen_after(idle_game(), "b\r" + pass_lot.repeat(17))
     .contains("sailed. Amina, Baraka and")
 
-  // Only the player has an order for ripe fruit.
-  won = app_with(game_of([dodo(7)], [ripe_dodo] + List.filled(11, green_pair)))
+  // Only the player has an order for ripe fruit, and no board offers another.
+  won = app_with(game_of([dodo(7)], [ripe_dodo] + List.filled(44, green_pair)))
   expect screen_after(won, "ba\r" + pass_lot.repeat(17)).contains("You win.")
 }
 
