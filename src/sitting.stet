@@ -2,7 +2,7 @@
 part proofs/sitting
 
 import ./cards { Fruit, stage_at }
-import ./game { Game, Outcome, Seat, Slot }
+import ./game { BoardSlot, Game, Outcome, Seat, Slot, swap_cost }
 import ./planning { has_nothing_due, place_due_baskets }
 import ./planning_spec {
   hand_of, holds_wanted_basket, leaves_alone, only_changes, worth_on_delivery,
@@ -305,4 +305,35 @@ pub fn Sitting.place_all(edit self) {
   }
 
   @select_useful_basket()
+}
+
+// Gives up the order in `slot` for the board's card at `at`. Returns false if that's refused.
+pub fn Sitting.swap(edit self, at: BoardSlot, slot: Slot) -> Bool {
+  spec was = old self
+
+  // Swapping is open at any price and in any pause. It isn't a turn, and places nothing.
+  claim result == was.game.may_swap(player)
+  claim only_changes(was.game, @game, player) and @phase == was.phase
+  claim @game.baskets == was.game.baskets
+  claim if result {
+    @game.traders[player].hand[slot] == was.game.board[at]
+      and @game.traders[player].coins == was.game.traders[player].coins - 1
+      and @game.has_swapped(player)
+  } else {
+    @game == was.game and @selected == was.selected
+  }
+
+  @game.swap(player, at, slot) catch refusal {
+    @news = match refusal {
+      :already_swapped => "You've already used this boat's swap."
+      :no_coin => "A swap costs {swap_cost} coin, and you have none."
+      :auction_over => "There's no swapping after the last lot."
+    }
+
+    return false
+  }
+
+  @news = "You pay {swap_cost} coin and swap order {slot + 1}."
+  @select_useful_basket()
+  true
 }

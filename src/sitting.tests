@@ -1,7 +1,7 @@
 import arrays
 import ./cards { Lot, OrderCard, deal }
 import ./fixtures { dodo, game_of, green_pair, ngowe, recorded_game, ripe_dodo, soft_single }
-import ./game { Rate, seats, starting_coins }
+import ./game { BoardSlot, Rate, seats, starting_coins }
 import ./planning { Swap, best_swap, lot_worth, plan_for_store, swap_gains }
 
 const unwanted = OrderCard { ..ripe_dodo, variety: :boribo }
@@ -112,6 +112,13 @@ test "the player can place everything that's due" {
   expect sitting.news == "No basket is best placed now."
 }
 
+test "the player's swap places nothing, and selects a basket that the new order would take" {
+  var sitting = Sitting.new(game_of([ngowe(6), dodo(6)], List.filled(12, unwanted) + [ripe_dodo]))
+  sitting.bid()
+  expect sitting.swap(0, 2) and sitting.news == "You pay 1 coin and swap order 3."
+  expect sitting.game.store(player).size == 2 and sitting.selected == 1
+}
+
 test "the player hears when their fruit rots" {
   rotting = each(1, 2)
   var sitting = alone_with(List.filled(rotting, ngowe(12)) + [ngowe(11)])
@@ -142,7 +149,7 @@ test "the last lot can be placed until the player ends the game, which places it
   expect (sitting.news == "Your last 3 baskets were placed, and earned 27.") == has_ended
 }
 
-type Action = bid | pass | go_on | place(Size, Slot) | place_all
+type Action = bid | pass | go_on | place(Size, Slot) | place_all | swap(BoardSlot, Slot)
 
 test "whatever the player does, the game can be played to a result that then stands" (
   seed: Int,
@@ -221,6 +228,7 @@ fn act(edit sitting: Sitting, action: Action) {
     :pass => sitting.pass()
     :go_on => sitting.go_on()
     :place_all => sitting.place_all()
+    :swap(at, slot) => _ = sitting.swap(at, slot)
     :place(position, slot) => {
       sitting.select(position)
       sitting.place_selected(slot)
@@ -381,4 +389,49 @@ test "in deal 7, each rival swaps five times if the player only passes" {
 
   expect Rival.all.all(rival => news.count("{rival.title} swaps") == 5)
   expect sitting.phase == :finished and purses(sitting.game) == [30, 59, 66, 84]
+}
+
+test "in deal 7, two coins pay for two boats' swaps, and the third is refused" {
+  (at, slot) = (each(0..3), each(0..3))
+  var sitting = Sitting.new(Game.new(deal(7)))
+  sitting.bid()
+  for coins_left in [1, 0] {
+    expect sitting.swap(at, slot) and sitting.game.traders[player].coins == coins_left
+    expect not sitting.swap(at, slot) and sitting.news == "You've already used this boat's swap."
+    for _ in 0..3 {
+      pass_lot(edit sitting)
+      sitting.go_on()
+    }
+  }
+
+  before = sitting.game
+  expect before.lot == 6 and not sitting.swap(at, slot)
+  expect sitting.news == "A swap costs 1 coin, and you have none." and sitting.game == before
+}
+
+// This counts the boats by the lots that have opened, and knows a swap by an order that leaves a
+// hand before it's complete.
+test "whatever the player does, nobody swaps twice for one boat or into debt" (
+  seed: Int,
+  turns: [(Action, Action); 40],
+) {
+  var sitting = Sitting.new(Game.new(deal(seed))), lots_opened = 1, swaps = Set<(Int, Seat)>()
+  for (first, second) in turns {
+    for action in [first, :pass, :pass, second, :pass, :go_on] {
+      before = sitting
+      act(edit sitting, action)
+      if before.phase is :after_lot(_) and sitting.phase is :bidding { lots_opened += 1 }
+      for seat in seats {
+        trader = sitting.game.traders[seat]
+        expect trader.coins >= 0
+        for id in before.game.traders[seat].hand {
+          order = sitting.game.orders[id]
+          if trader.hand.has(id) or order.filled == order.card.baskets { continue }
+          swap = ((lots_opened - 1) / 3, seat)
+          expect not swaps.has(swap)
+          swaps.add(swap)
+        }
+      }
+    }
+  }
 }
