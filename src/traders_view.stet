@@ -1,18 +1,23 @@
-// The bottom of the screen: the rivals' orders, and the player's orders and baskets.
+// The bottom of the screen: the rivals' orders or the board, and the player's orders and baskets.
 import extra/term_ui as ui
 import extra/tui { Run }
 import ./cards { Fruit, OrderCard, Stage, stage_at }
-import ./game { Game, Order }
-import ./look { bold, chip, faint, good, line, run }
-import ./planning { Move, plan_for_store }
+import ./game { BoardSlot, Game, Order, board_size }
+import ./look { bold, chip, faint, good, line, run, signed }
+import ./planning { Move, plan_for_store, swap_gains }
 import ./rivals { Rival }
 import ./sitting { Sitting, name_of, player }
 
-pub fn show(edit sitting: Sitting) {
-  rivals_panel(sitting.game)
+pub fn show(edit sitting: Sitting, edit chosen_card: BoardSlot?) {
+  if chosen_card is some(at) {
+    chosen_card = board_panel(sitting.game, at)
+  } else {
+    rivals_panel(sitting.game)
+  }
+
   ui.row(height: :fill, () => {
     orders_panel(sitting.game)
-    store_panel(edit sitting)
+    store_panel(edit sitting, takes_focus: chosen_card is none)
   })
 }
 
@@ -46,6 +51,39 @@ fn rivals_panel(game: Game) {
   )
 }
 
+// Returns the card that's chosen now.
+fn board_panel(game: Game, chosen: BoardSlot) -> BoardSlot {
+  state = if game.has_swapped(player) { "you've used" } else { "you haven't used" }
+  gains = swap_gains(game, player)
+  var now_chosen = chosen
+  ui.panel(
+    "The board, with each swap's gain · {state} this boat's swap",
+    height: :fixed(board_size + 2),
+    () => {
+      now_chosen = ui.list("board", board_size, chosen, at => {
+        board_row(at, game.board_card(at), gains[at], is_chosen: at == chosen)
+      })
+    },
+  )
+
+  now_chosen
+}
+
+// As in "▸2 green any ○○ 8 each +3 bonus for 1: +18 for 2: +18 for 3: +10".
+fn board_row(at: BoardSlot, card: OrderCard, gains: [Int], is_chosen: Bool) {
+  marker = if is_chosen { "▸" } else { " " }
+  bonus = if card.bonus > 0 { "+{card.bonus} bonus" } else { "" }
+  var row: List<Run> = [run("{marker}{at + 1} ", bold)]
+  row += order_runs(Order { card })
+  row.push(run("{card.pay} each".pad_start(8) + bonus.pad_start(9)))
+  for slot, gain in gains {
+    row.push(run("   for {slot + 1}:"))
+    row.push(run(signed(gain).pad_start(4), if gain > 0 { good } else { faint }))
+  }
+
+  line(row)
+}
+
 fn orders_panel(game: Game) {
   ui.panel("Your orders", width: :fixed(41), padding: (1, 0), () => {
     ui.label("each bonus", style: faint, align: :right)
@@ -60,7 +98,7 @@ fn orders_panel(game: Game) {
   })
 }
 
-fn store_panel(edit sitting: Sitting) {
+fn store_panel(edit sitting: Sitting, takes_focus: Bool) {
   held = sitting.game.store(player).map(id => sitting.game.fruit(id))
   moves = plan_for_store(sitting.game, player).moves
   ui.panel("Your baskets ({held.size})", width: :fill, () => {
@@ -74,7 +112,7 @@ fn store_panel(edit sitting: Sitting) {
       return ui.label(" {hint}", style: faint)
     }
 
-    selected = ui.list("store", held.size, sitting.selected, position => {
+    selected = ui.list("store", held.size, sitting.selected, takes_focus, position => {
       move = moves.first_where(planned => planned.basket == position)
       basket_row(held[position], move, is_selected: position == sitting.selected)
     })

@@ -1,9 +1,10 @@
 // The whole screen, and what each key does.
 import extra/term_ui as ui
 import ./cards { boat_count, deal, lots_per_boat }
-import ./game { Game, hand_size }
+import ./game { BoardSlot, Game, hand_size }
 import ./look { banner, bold, coins, faint, line, run }
 import ./pages
+import ./planning { best_swap }
 import ./quay_view
 import ./sitting { Sitting, player }
 import ./traders_view
@@ -15,6 +16,8 @@ const order_keys: [Char; hand_size] = ['1', '2', '3']
 pub type App {
   deal_number: u32,
   sitting: Sitting,
+  // The card that's chosen on the board, while the board is open.
+  chosen_card: BoardSlot? = none,
   is_reading_rules: Bool = false,
   is_confirming_quit: Bool = false,
 }
@@ -48,7 +51,8 @@ pub fn show(edit app: App) {
 }
 
 fn App.has_game_to_lose(self) -> Bool {
-  @sitting.game.clock > 0 and @sitting.phase is not :finished
+  game = @sitting.game
+  (game.clock > 0 or game.has_swapped(player)) and @sitting.phase is not :finished
 }
 
 fn page(edit app: App) {
@@ -69,7 +73,7 @@ fn page(edit app: App) {
     key_bar([("n", "new game"), ("?", "rules"), ("q", "quit")])
     if ui.is_pressed(:char('n')) { app = new_game(app.deal_number +% 1) }
   } else {
-    table_screen(edit app.sitting)
+    table_screen(edit app.sitting, edit app.chosen_card)
   }
 
   if ui.is_pressed(:char('?')) { app.is_reading_rules = true }
@@ -96,11 +100,31 @@ fn title_bar(sitting: Sitting) {
   )
 }
 
-fn table_screen(edit sitting: Sitting) {
+fn table_screen(edit sitting: Sitting, edit chosen_card: BoardSlot?) {
   quay_view.show(sitting)
-  traders_view.show(edit sitting)
+  traders_view.show(edit sitting, edit chosen_card)
   ui.column(height: :fixed(2), padding: (1, 0), () => ui.text(sitting.news))
 
+  if chosen_card is some(at) {
+    if handle_board_keys(edit sitting, at) { chosen_card = none }
+    key_bar([("↑↓", "card"), ("1-3", "give up that order for it"), ("s", "close")] + other_keys)
+  } else {
+    handle_table_keys(edit sitting)
+    if not sitting.game.is_over() and ui.is_pressed(:char('s')) { chosen_card = 0 }
+    key_bar(turn_keys(sitting) + placing_keys(sitting) + swapping_keys(sitting.game) + other_keys)
+  }
+}
+
+// Returns whether a key has closed the board.
+fn handle_board_keys(edit sitting: Sitting, chosen: BoardSlot) -> Bool {
+  for slot, key in order_keys {
+    if ui.is_pressed(:char(key)) { return sitting.swap(chosen, slot) }
+  }
+
+  ui.is_pressed(:char('s')) or ui.is_pressed(:escape)
+}
+
+fn handle_table_keys(edit sitting: Sitting) {
   if ui.is_pressed(:char('b')) { sitting.bid() }
   if ui.is_pressed(:char(' ')) { sitting.pass() }
   if ui.is_pressed(:enter) { sitting.go_on() }
@@ -109,8 +133,9 @@ fn table_screen(edit sitting: Sitting) {
   }
 
   if ui.is_pressed(:char('a')) { sitting.place_all() }
-  key_bar(turn_keys(sitting) + placing_keys(sitting) + [("?", "rules"), ("q", "quit")])
 }
+
+const other_keys: List<(Text, Text)> = [("?", "rules"), ("q", "quit")]
 
 fn turn_keys(sitting: Sitting) -> List<(Text, Text)> {
   if sitting.phase is :bidding {
@@ -122,7 +147,13 @@ fn turn_keys(sitting: Sitting) -> List<(Text, Text)> {
 
 fn placing_keys(sitting: Sitting) -> List<(Text, Text)> {
   if sitting.game.store(player).is_empty() { return [] }
-  [("↑↓", "basket"), ("1-3", "place it"), ("a", "place all")]
+  [("↑↓", "basket"), ("1-3", "place"), ("a", "all")]
+}
+
+fn swapping_keys(game: Game) -> List<(Text, Text)> {
+  if game.is_over() { return [] }
+  if best_swap(game, player) is some(swap) and swap.gain > 0 { return [("s", "swap +{swap.gain}")] }
+  [("s", "swap")]
 }
 
 fn key_bar(keys: [(Text, Text)]) {
