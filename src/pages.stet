@@ -1,8 +1,8 @@
-// The two pages that take the place of the table: the rules and the results.
+// The pages that take the place of the table: the rules and the results.
 import extra/term_ui as ui
 import extra/tui { Run, Style }
 import ./cards { Customer, Stage, boat_count }
-import ./game { Game, seats }
+import ./game { Game, seats, swap_cost }
 import ./look { bold, chip, coins, faint, line, listed, run }
 import ./sitting { Sitting, name_of, player }
 
@@ -18,25 +18,50 @@ fn scene() {
   for row in quay_scene { ui.label(" {row}", style: Style { color: :cyan }) }
 }
 
-pub fn rules() {
+pub type RulesPage = auction | swapping
+
+pub fn rules(page: RulesPage) {
   scene()
-  ui.column(height: :fill, gap: 1, padding: (2, 1), () => {
-    ui.text(
-      "Mombasa. {boat_count} boats are due with mangoes. Buy their lots, fill your orders, "
-        + "and be the richest of four traders after the last boat."
-    )
-    ui.text(
-      "At each price, everyone bids or passes. If all pass, the price falls a step, and all "
-        + "the fruit ripens a step, yours too. Carting a sold lot takes one more step. If several "
-        + "bid, it goes to whoever has waited longest since buying."
-    )
-    ui.column(() => for customer in Customer.all { customer_row(customer) })
-    ui.text(
-      "Place baskets before you go on, or keep them to ripen. Your last baskets are placed for "
-        + "you. An order pays for each basket, and a bonus for its last. A lot's worth is what it "
-        + "adds to your orders, if you place baskets as advised."
-    )
+  ui.column(height: :fill, gap: 1, padding: (2, 1), () => match page {
+    :auction => auction_rules()
+    :swapping => swapping_rules()
   })
+}
+
+fn auction_rules() {
+  ui.text(
+    "Mombasa. {boat_count} boats are due with mangoes. Buy their lots, fill your orders, "
+      + "and be the richest of four traders after the last boat."
+  )
+  ui.text(
+    "At each price, everyone bids or passes. If all pass, the price falls a step, and all "
+      + "the fruit ripens a step, yours too. Carting a sold lot takes one more step. If several "
+      + "bid, it goes to whoever has waited longest since buying."
+  )
+  ui.column(() => for customer in Customer.all { customer_row(customer) })
+  ui.text(
+    "Place baskets before you go on, or keep them to ripen. Your last baskets are placed for "
+      + "you. An order pays for each basket, and a bonus for its last. A lot's worth is what it "
+      + "adds to your orders, if you place baskets as advised."
+  )
+}
+
+fn swapping_rules() {
+  ui.text(
+    "Once for each boat, you may pay {coins(swap_cost)} to swap an order for one of the three "
+      + "cards on the board. Press s, choose a card with ↑ ↓, and give up order 1, 2 or 3. If it "
+      + "was partly filled, you keep the pay but never get the bonus."
+  )
+  ui.text(
+    "You can swap at any price or in any pause, until the last lot has gone. It takes no time and "
+      + "places no basket. Each boat's first lot opens with a new board, and an unused swap is "
+      + "lost. Your rivals may swap as a lot opens."
+  )
+  ui.text(
+    "A swap's gain is how much it raises this sum, less the coin: the most that your orders would "
+      + "pay for your baskets, plus the lot's worth at the price now called, even if you can't "
+      + "afford it. In a pause, that's the next lot at its opening price."
+  )
 }
 
 fn customer_row(customer: Customer) {

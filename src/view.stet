@@ -3,7 +3,7 @@ import extra/term_ui as ui
 import ./cards { boat_count, deal, lots_per_boat }
 import ./game { BoardSlot, Game, hand_size }
 import ./look { banner, bold, coins, faint, line, run }
-import ./pages
+import ./pages { RulesPage }
 import ./planning { best_swap }
 import ./quay_view
 import ./sitting { Sitting, player }
@@ -18,12 +18,13 @@ pub type App {
   sitting: Sitting,
   // The card that's chosen on the board, while the board is open.
   chosen_card: BoardSlot? = none,
-  is_reading_rules: Bool = false,
+  // The page that's being read, while the rules are open.
+  rules_page: RulesPage? = none,
   is_confirming_quit: Bool = false,
 }
 
 // The first game opens with the rules.
-pub fn App.new(deal_number: u32) -> App { App { ..new_game(deal_number), is_reading_rules: true } }
+pub fn App.new(deal_number: u32) -> App { App { ..new_game(deal_number), rules_page: :auction } }
 
 fn new_game(deal_number: u32) -> App {
   App { deal_number, sitting: Sitting.new(Game.new(deal(deal_number))) }
@@ -58,11 +59,14 @@ fn App.has_game_to_lose(self) -> Bool {
 fn page(edit app: App) {
   title_bar(app.sitting)
   is_finished = app.sitting.phase is :finished
-  if app.is_reading_rules {
-    pages.rules()
-    key_bar([("enter", if is_finished { "back" } else { "play" }), ("q", "quit")])
+  if app.rules_page is some(rules_page) {
+    pages.rules(rules_page)
+    turn_page = if rules_page is :auction { ("→", "swapping") } else { ("←", "the auction") }
+    key_bar([turn_page, ("enter", if is_finished { "back" } else { "play" }), ("q", "quit")])
+    if ui.is_pressed(:right) { app.rules_page = :swapping }
+    if ui.is_pressed(:left) { app.rules_page = :auction }
     if ui.is_pressed(:enter) or ui.is_pressed(:escape) or ui.is_pressed(:char('?')) {
-      app.is_reading_rules = false
+      app.rules_page = none
     }
 
     return
@@ -76,7 +80,7 @@ fn page(edit app: App) {
     table_screen(edit app.sitting, edit app.chosen_card)
   }
 
-  if ui.is_pressed(:char('?')) { app.is_reading_rules = true }
+  if ui.is_pressed(:char('?')) { app.rules_page = :auction }
 }
 
 fn quit_dialog(edit app: App) {

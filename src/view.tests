@@ -68,7 +68,11 @@ test "prices that the player can't pay are marked" {
   expect screen_after(app, "b\r").contains("Profit short short short short -9")
 }
 
+const up = "\x1b[A"
 const down = "\x1b[B"
+const next_page = "\x1b[C"
+const previous_page = "\x1b[D"
+const escape = "\x1b"
 
 test "everyone's orders are face up" {
   screen = screen_after(app_with(game_of([dodo(0)])), "")
@@ -122,6 +126,18 @@ test "the rules come first and fit the screen, and nothing is bought behind them
   expect not rules.contains("…")
   expect screen_after(App.new(1), "b\r").contains("For sale")
   expect screen_after(App.new(1), "\r?") == rules
+}
+
+test "the rules have a second page on swapping, which fits the screen and leads back like the first" {
+  second = screen_after(App.new(1), next_page)
+  expect second.contains("Once for each boat, you may pay 1 coin to swap")
+  expect second.contains("opening price.") and not second.contains("…")
+  expect second.ends_with("\n← the auction enter play q quit")
+  expect screen_after(App.new(1), "{next_page}{next_page}b as123") == second
+  expect screen_after(App.new(1), next_page + each(previous_page, "\r?"))
+    == screen_after(App.new(1), "")
+  expect screen_after(App.new(1), next_page + each("\r", escape, "?"))
+    == screen_after(new_game(1), "")
 }
 
 // Nobody has an order for this fruit, so every lot falls through all eight prices.
@@ -189,7 +205,7 @@ test "in deal 534, Enter places what's left of the last lot, which wins the game
 test "in deal 534, ? shows the rules from the results, where n waits until they're back" {
   results = screen_after_last_lot(534, bids_in_534, "\r")
   rules = screen_after_last_lot(534, bids_in_534, "\r?")
-  expect rules.contains("Mombasa.") and rules.ends_with("\nenter back q quit")
+  expect rules.contains("Mombasa.") and rules.ends_with("\n→ swapping enter back q quit")
   expect results.ends_with("\nn new game ? rules q quit")
   expect screen_after_last_lot(534, bids_in_534, "\r?n") == rules
   expect screen_after_last_lot(534, bids_in_534, "\r?n\r") == results
@@ -541,7 +557,7 @@ test "every screen of a game offers the rules, which take no other key and lead 
     expect area(shown, 1, 22, 0, 80) == rules
 
     action = if sitting.phase is :finished { "back" } else { "play" }
-    expect area(shown, 23, 1, 0, 80) == ["enter {action} q quit"]
+    expect area(shown, 23, 1, 0, 80) == ["→ swapping enter {action} q quit"]
     session.send_keys(way_back)
     expect render(edit session, edit app) == screen and screen.contains("? rules")
   })
@@ -571,9 +587,6 @@ test "the table speaks of buying just while there's a lot left to buy" {
     keys = if app.sitting.phase is :bidding { " " } else { "\r" }
   }
 }
-
-const up = "\x1b[A"
-const escape = "\x1b"
 
 // The rows of the board, or else of the rivals' orders.
 fn middle_rows(screen: Str) -> List<Text> {
