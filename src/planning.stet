@@ -188,6 +188,7 @@ pub fn lot_worth(game: Game, seat: Seat, passes: Size = 0) -> Int {
   claim result >= 0
   claim if is_useless_on_delivery(game, seat, passes) { result == 0 }
 
+  prove kept_after(held, []) == held_by(game, seat).map(basket => fruit_at(basket, game.clock + 1))
   worth_to(game, fruit_in_store(game, seat), game.hand(seat), passes)
 }
 
@@ -219,6 +220,11 @@ fn worth_to(game: Game, held: [Fruit], orders: [Order], passes: Size) -> Int {
 fn outlook(game: Game, held: [Fruit], hand: [Order]) -> Int {
   require not game.is_over() and hand.size == hand_size
 
+  spec holding = holding_on_delivery(held, hand, 0, 18 - game.lot)
+  claim result
+    == most_coins(held, hand, 18 - game.lot)
+      + added_by(game, game.clock + 1, holding.fruit, holding.hand)
+
   best_plan(held, hand, sure_steps_left(game)).coins + worth_to(game, held, hand, 0)
 }
 
@@ -229,19 +235,40 @@ pub type Gains = [[Int; hand_size]; board_size]
 pub fn swap_gains(game: Game, seat: Seat) -> Gains {
   require not game.is_over()
 
+  claim every at: BoardSlot, slot: Slot { is_gain(game, seat, at, slot, result[at][slot]) }
+
   held = fruit_in_store(game, seat)
   hand = game.hand(seat)
   before = outlook(game, held, hand)
   var gains: Gains = [[0; hand_size]; board_size]
   for at in 0..board_size {
+    invariant every done in 0..at, slot: Slot { is_gain(game, seat, done, slot, gains[done][slot]) }
+
     for slot in 0..hand_size {
+      invariant every row in 0..at, each: Slot { is_gain(game, seat, row, each, gains[row][each]) }
+      invariant every done in 0..slot { is_gain(game, seat, at, done, gains[at][done]) }
+
       var swapped = copy hand
       swapped[slot] = Order { card: game.board_card(at) }
+      prove swapped == hand_of(game, seat).with_item_at(slot, game.orders[game.board[at]])
       gains[at][slot] = outlook(game, held, swapped) - before - swap_cost
+      prove is_gain(game, seat, at, slot, gains[at][slot])
     }
   }
 
   gains
+}
+
+// Whether the swap raises the trader's outlook by this much, after its coin.
+spec fn is_gain(game: Game, seat: Seat, at: BoardSlot, slot: Slot, gain: Int) -> Bool {
+  opaque
+  held = held_by(game, seat).map(basket => fruit_at(basket, game.clock))
+  hand = hand_of(game, seat)
+  if outlook(game, held, hand) returns before {
+    if outlook(game, held, hand.with_item_at(slot, game.orders[game.board[at]])) returns after {
+      gain == after - before - 1
+    }
+  }
 }
 
 // Give up the order in `slot` for the board's card at `at`.
