@@ -187,6 +187,7 @@ pub fn Sitting.go_on(edit self) {
   }
 
   claim if was.game.is_over() and has_nothing_due(was.game, player) { @game == was.game }
+  claim if was.phase is :after_lot(_) and was.game.is_over() { @game == all_placed(was.game) }
 
   if @phase is not :after_lot(_) { return }
   if not @game.is_over() {
@@ -294,6 +295,7 @@ pub fn Sitting.place_selected(edit self, slot: Slot) {
 pub fn Sitting.place_all(edit self) {
   // Placing is open until the player ends the game, and takes no time.
   claim @phase is :finished or has_nothing_due(@game, player)
+  claim @phase is :finished or @game == all_placed((old self).game)
   claim only_changes((old self).game, @game, player) and @phase == (old self).phase
 
   if @phase is :finished { return }

@@ -15,3 +15,10 @@ pub fn ends_the_same_after_placing(sitting: Sitting) -> Bool {
   careful.go_on()
   hasty.game == careful.game
 }
+
+// The game once the player has placed all that's due.
+fn all_placed(game: Game) -> Game {
+  var placed = copy game
+  _ = place_due_baskets(edit placed, player)
+  placed
+}
