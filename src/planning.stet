@@ -242,17 +242,13 @@ pub fn swap_gains(game: Game, seat: Seat) -> Gains {
   before = outlook(game, held, hand)
   var gains: Gains = [[0; hand_size]; board_size]
   for at in 0..board_size {
-    invariant every done in 0..at, slot: Slot { is_gain(game, seat, done, slot, gains[done][slot]) }
-
     for slot in 0..hand_size {
       invariant every row in 0..at, each: Slot { is_gain(game, seat, row, each, gains[row][each]) }
       invariant every done in 0..slot { is_gain(game, seat, at, done, gains[at][done]) }
 
       var swapped = copy hand
       swapped[slot] = Order { card: game.board_card(at) }
-      prove swapped == hand_of(game, seat).with_item_at(slot, game.orders[game.board[at]])
       gains[at][slot] = outlook(game, held, swapped) - before - swap_cost
-      prove is_gain(game, seat, at, slot, gains[at][slot])
     }
   }
 

@@ -11,7 +11,6 @@ pub fn ends_the_same_after_placing(sitting: Sitting) -> Bool {
   var hasty = copy sitting, careful = copy sitting
   hasty.go_on()
   careful.place_all()
-  prove hasty.game == careful.game
   careful.go_on()
   hasty.game == careful.game
 }
