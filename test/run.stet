@@ -30,6 +30,10 @@ fn main() {
   wait_for(terminal, edit screen, "Mombasa")
   terminal.add("\r".bytes)
   wait_for(terminal, edit screen, "For sale")
+  terminal.add("s".bytes)
+  wait_for(terminal, edit screen, "The board")
+  terminal.add("1".bytes)
+  wait_for(terminal, edit screen, "You have 29 coins")
   terminal.add("b".bytes)
   wait_for(terminal, edit screen, "You buy the lot")
 
