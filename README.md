@@ -17,7 +17,8 @@ It needs a window of at least 80 by 24.
 | Enter | Go on to the next lot, or after the last one, end the game |
 | ↑ ↓, then 1, 2 or 3 | Choose a basket, and place it with that order |
 | a | Place every basket that's best placed now |
-| ? | Show the rules |
+| s | Open or close the board. There ↑ ↓ choose a card, and 1, 2 or 3 gives up that order for it |
+| ? | Show the rules, whose two pages ← and → turn |
 | n | Start a new game, from the results |
 | q | Quit |
 
@@ -30,6 +31,9 @@ It needs a window of at least 80 by 24.
   their store ripens all the fruit one more step. A lot that nobody takes even free is thrown out.
 - An order pays for each basket, and a bonus for its last. Then you draw another. Some orders ask
   for one variety: Ngowe, Boribo or Dodo. You can keep a basket until it's right for an order.
+- The board has three more order cards, and is laid afresh as each boat's first lot opens. Once for
+  each boat, a trader may pay 1 coin to swap an order for one of them. A partly filled order keeps its
+  baskets and you keep their pay, but its bonus is lost. You can swap until the last lot has gone.
 - Ending the game first places your last baskets as the a key would, including any that a newly
   drawn order takes. Then the richest trader wins.
 
@@ -45,6 +49,11 @@ what it would add to your orders if, until you buy it, you place your baskets as
 them says. "short" marks a price that you can't pay. The computer traders value a lot in the same
 way, by their own orders. Amina settles for a modest profit, Baraka holds out for more, and Zawadi
 waits for a bargain unless she sees that somebody else is tempted.
+
+The board shows each swap's *gain*, which is how much it would raise this sum, less the coin: the
+most that your orders would pay for the baskets that you hold, plus the lot's worth at the price now
+called. In a pause, that's the next lot at its opening price. As each lot but the first opens, the
+computer traders take turns in queue order, and make their best swap if it gains 7 or more.
 
 ## What's proved
 The auction:
@@ -64,14 +73,28 @@ The orders:
 - A basket fills at most one order and stays there, and no order takes more than it asks for.
 - A basket can be placed just when it's in its owner's store and the order wants its ripeness and
   variety. That pays its owner what the card says, and nobody else.
-- An order leaves a hand just when it's complete, and the next card of the deck takes its place. The
-  deck starts again when it runs out.
+- Apart from a swap, an order leaves a hand just when it's complete, and the next card of the deck
+  takes its place. The deck starts again when it runs out.
 - You can place baskets until you end the game, even after the last lot. A call of the price changes
   your coins only if you bid and get the lot. Neither that call nor going on to the next lot places
   any of your baskets.
 - When the results show, nobody holds a basket that one of their orders would take and pay for.
 - Ending the game gives the same coins and winners whether or not you've just placed all that's
   best placed now. It ripens no fruit, costs you nothing and changes nobody else's coins.
+
+Swapping:
+- Nobody swaps twice for one boat, or into debt. A swap is refused just when the trader has used this
+  boat's, has no coin, or the last lot has gone, and then the game is unchanged. The pause after a
+  boat's third lot belongs to that boat.
+- A swap changes only that trader's one order, one card of the board and one coin. No basket moves or
+  ripens, and the price and the queue stay as they were.
+- The board's cards are unfilled, and in nobody's hand. It starts with the three cards after the
+  hands, a gap takes the deck's next card, and a later boat's board takes the next three.
+- A swap's gain is just what really making it does to the sum of the trader's coins, the most that
+  their orders would pay for their baskets, and the lot's worth.
+- The swap that a computer trader chooses is the one of greatest gain, if they may swap and that's 7
+  or more. Ties go to the lowest board number, then the lowest order number. When they choose, and
+  that they make the swap they chose, is only tested.
 
 A lot's worth, and the computer traders:
 - The plan for a trader's baskets can be followed, and no way of sharing them among the orders in
@@ -92,14 +115,16 @@ short of the screen and the keys. src/planning_spec.stet defines "the most" and 
   traders collect all that they valued a lot at, in whole games.
 - That a lot's worth is what really buying it adds to a store. The worth for a later price is also
   the worth when that price is called, if you follow the advice and draw no new order.
+- That the computer traders swap just as a lot opens, in queue order and after any new board is laid.
+  Whole games are compared with a plain model, which tries each swap for real.
 - How low a price each computer trader waits for, and that of two plans that pay the same, the
   quicker is chosen.
 - The makeup of the deck and the lots, that a deal number gives the same cards, and that every game
   reaches its results.
 - The screen, the news and the keys. Each panel and the results are compared with the game behind
-  them, at every turn of several whole games. That includes the queue that's shown, and the
-  line about your last baskets.
+  them, at every turn of several whole games. That includes the queue that's shown, the
+  board and its gains, the gain beside the s key, and the line about your last baskets.
 - That until the last Enter, only the keys a, 1, 2 and 3 place your baskets, and quitting doesn't.
 
 Indexes and arithmetic that the compiler couldn't prove safe are checked at run time, and so is that
-a planned move is accepted.
+a planned move or a computer trader's swap is accepted.

@@ -1,5 +1,5 @@
 // What fruit is worth to a trader: the most that their open orders will pay for it. The computer
-// traders bid by this, and the screen shows the player the same figures.
+// traders bid and swap by this, and the screen shows the player the same figures.
 part proofs/planning
 
 import ./cards { Fruit, OrderCard, lot_count }
