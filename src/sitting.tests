@@ -1,4 +1,3 @@
-import arrays
 import ./cards { Lot, OrderCard, deal }
 import ./fixtures { dodo, game_of, green_pair, ngowe, recorded_game, ripe_dodo, soft_single }
 import ./game { BoardSlot, Rate, seats, starting_coins }
@@ -356,7 +355,7 @@ fn board_text(game: Game) -> Text {
   game.board[..].map(id => card_text(game.orders[id].card)).join(", ")
 }
 
-fn purses(game: Game) -> [Int; 4] { arrays.map(game.traders, trader => trader.coins) }
+fn purses(game: Game) -> List<Int> { game.traders.map(trader => trader.coins) }
 
 test "in deal 5, Baraka swaps first, and Amina takes the card that fills the gap" {
   var sitting = Sitting.new(Game.new(deal(5)))
