@@ -51,13 +51,14 @@
 ## Swapping
 - The board's three cards are the next of the deck after the hands. The Enter that opens a later
   boat's first lot discards them and draws three more. A completed order is replaced from the deck.
-- A swap costs 1 coin. A card from the board takes the number of the order that's given up, unfilled,
-  and the deck's next card fills the gap.
+- A swap costs 1 coin. A card from the board takes the number of the order that's given up,
+  unfilled, and the deck's next card fills the gap.
 - Each trader has one swap for each boat, which isn't carried over. The pause after a boat's third
   lot still belongs to that boat.
-- A partly filled order may go. Its baskets stay used, their pay is kept, and its bonus is never paid.
-- Swapping takes no time, isn't a bid or a pass, and doesn't change the queue. The player can swap at
-  any price or in any pause, until the last lot has gone.
+- A partly filled order may go. Its baskets stay used, their pay is kept, and its bonus is never
+  paid.
+- Swapping takes no time, isn't a bid or a pass, and doesn't change the queue. The player can swap
+  at any price or in any pause, until the last lot has gone.
 - The player's swap places nothing. As after placing, the first basket that an order would take is
   then selected.
 - A second swap, or one without a coin, is refused with the reason. If both apply, the reason is
@@ -67,8 +68,9 @@
   called, affordable or not. In a pause, that's the next lot at its opening price.
 - The computer traders consider swapping as each lot but the game's first opens, after any new board
   is laid. They go in queue order, and each sees the board as the one before left it. One who may
-  swap makes the swap of greatest gain, if that's 7 or more, and at once places whatever is due. Ties
-  go to the lowest board number, then the lowest order number. They bid by the orders in hand alone.
+  swap makes the swap of greatest gain, if that's 7 or more, and at once places whatever is due.
+  Ties go to the lowest board number, then the lowest order number. They bid by the orders in hand
+  alone.
 - s shows the board in place of the rivals' orders, with card 1 chosen each time. It shows the gains
   even when the player can't swap. A swap, Escape or s closes it, and a refusal doesn't.
 - While the board is open, b, Space, Enter and a do nothing, and ↑ ↓ choose a card and not a basket.
