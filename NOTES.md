@@ -1,10 +1,15 @@
 # Notes
 
+## Open question
+- What should u do if the player has since spent the basket's pay on a bid or a swap? The ticket
+  says that those stand and don't end the chance, but repaying would then put the player in debt,
+  which nobody may be. For now u is refused, as in "You can't repay 8 with only 1."
+
 ## Rules that must always hold
 1. Nobody can bid more coins than they hold, and a buyer pays just the price that was called.
 2. Every basket ages by the same clock, whether it's for sale, waiting or in a trader's store.
 3. When everyone passes, the price falls one step and the fruit ripens one step.
-4. A basket fills at most one order, and only its owner can place it.
+4. A basket fills at most one order at a time, and only its owner can place it or take it back.
 5. Exporters take only green fruit, stalls only ripe and juicers only soft, and they pay what the
    card says.
 6. A computer trader never pays more for a lot than it adds to the orders that they can still fill.
@@ -16,6 +21,9 @@
 11. Nobody swaps twice for one boat, or into debt.
 12. A swap changes only that trader's one order, one card of the board and one coin. No basket moves
     or ripens.
+13. Placing a basket and taking it straight back leaves the game just as it was.
+14. Taking back changes only that basket, its order and the player's coins.
+15. Nobody is ever in debt.
 
 ## Other rules
 - One person plays, against three computer traders.
@@ -77,3 +85,18 @@
   It's still open after a look at the rules, or a q that's taken back.
 - The row of keys shows the best gain beside s, while the player may swap and it's above zero. After
   the last lot, s does nothing and isn't listed.
+
+## Taking back
+- u takes back the player's latest placing with 1, 2 or 3, and never the one before. They repay what
+  it paid, and the order has room again. Computer traders never take anything back.
+- The basket returns to its old place in the list, selected, and as ripe as if it had been kept.
+- It takes no time, and works at any price and in any pause, including the last.
+- The chance ends with the Enter that opens the next lot or ends the game, or when the a key places
+  a basket. Bids, passes, swaps and keys that place nothing don't end it, and they all stand.
+- It's refused if the order has been completed or swapped, if the basket would be rotten by now, or
+  if the player has too few coins to repay. The news gives the first of those reasons that applies,
+  or "There's nothing to take back." Nothing else changes, so u again gives the same reason.
+- While the board is open, and on the rules and the results, u does nothing.
+- The title of the player's baskets shows "u take back" just while u would work. So it doesn't while
+  the board is open, or while q is asking.
+- The second page of the rules explains it.
