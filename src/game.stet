@@ -80,9 +80,10 @@ pub type Game {
   claim every trader in @traders {
     if trader.swapped_for is some(boat) { boat <= @boat }
   }
-  // No basket is lost, changes its variety or gets a clock of its own, and one that has been placed
-  // stays with that order.
+  // No basket is lost, changes its variety or gets a clock of its own.
   claim every method { keeps_baskets((old self).baskets, @baskets) }
+  // One that has been placed stays with that order, unless it's taken back.
+  claim every method except [take_back] { keeps_placings((old self).baskets, @baskets) }
 
 spec fn hands_are_open_and_apart(traders: [Trader; seat_count], orders: [Order]) -> Bool {
   every seat: Seat, slot: Slot {
@@ -111,9 +112,13 @@ spec fn board_is_fresh_and_apart(
 
 spec fn keeps_baskets(before: [Basket], after: [Basket]) -> Bool {
   before.size <= after.size and every id in 0..before.size {
-    after[id].variety == before[id].variety
-      and after[id].picked_at == before[id].picked_at
-      and (before[id].place is not :in_order(_) or after[id].place == before[id].place)
+    after[id].variety == before[id].variety and after[id].picked_at == before[id].picked_at
+  }
+}
+
+spec fn keeps_placings(before: [Basket], after: [Basket]) -> Bool {
+  before.size <= after.size and every id in 0..before.size {
+    before[id].place is not :in_order(_) or after[id].place == before[id].place
   }
 }
 
@@ -445,6 +450,68 @@ pub fn Game.place(edit self, seat: Seat, id: Size, slot: Slot) -> Size {
   }
 
   payment
+}
+
+pub type TakingBackRefusal = not_in_hand | rotten | cannot_repay(Size)
+
+// The id of the order that has this basket, if the trader may take the basket back from it.
+fn Game.order_to_repay(self, seat: Seat, id: Size) -> Size {
+  :in_order(order_id) = @baskets[id].place else fail TakingBackRefusal.not_in_hand
+  if not @traders[seat].hand.has(order_id) { fail TakingBackRefusal.not_in_hand }
+  if stage_at(@age(id)) == :rotten { fail TakingBackRefusal.rotten }
+
+  pay = @orders[order_id].card.pay
+  if @traders[seat].coins < pay { fail TakingBackRefusal.cannot_repay(pay) }
+  order_id
+}
+
+pub fn Game.may_take_back(self, seat: Seat, id: Size) -> Bool {
+  claim result
+    == (@baskets[id].place is :in_order(order_id)
+      and (any slot: Slot { @traders[seat].hand[slot] == order_id })
+      and @clock - @baskets[id].picked_at < 14
+      and @traders[seat].coins >= @orders[order_id].card.pay)
+
+  _ = @order_to_repay(seat, id) catch _ { return false }
+  true
+}
+
+// Returns a basket from an order in the trader's hand to their store, and returns what they repaid.
+// An order that's still in hand has paid no bonus. Taking back takes no time.
+pub fn Game.take_back(edit self, seat: Seat, id: Size) -> Size {
+  require id < @baskets.size
+  spec was = old self
+
+  claim succeeds == was.may_take_back(seat, id)
+  claim if fails { self == was }
+  claim if succeeds { is_taken_back(was, self, seat, id) }
+  claim if succeeds { result == was.traders[seat].coins - @traders[seat].coins }
+
+  order_id = @order_to_repay(seat, id)
+  repayment = @orders[order_id].card.pay
+  @baskets[id].place = :in_store(seat)
+  @orders[order_id].filled -= 1
+  @traders[seat].coins -= repayment
+  repayment
+}
+
+// Whether the basket is back in the trader's store, its order has room for it again, they've repaid
+// what the card pays for a basket, and nothing else has changed.
+pub spec fn is_taken_back(before: Game, after: Game, seat: Seat, id: Size) -> Bool {
+  basket = before.baskets.get(id) else return false
+  :in_order(order_id) = basket.place else return false
+  order = before.orders[order_id]
+  trader = before.traders[seat]
+
+  after == Game { ..before, baskets: after.baskets, orders: after.orders, traders: after.traders }
+    and after.baskets
+      == before.baskets.with_item_at(id, Basket { ..basket, place: :in_store(seat) })
+    and after.orders
+      == before.orders.with_item_at(order_id, Order { ..order, filled: order.filled - 1 })
+    and after.traders[seat] == Trader { ..trader, coins: trader.coins - order.card.pay }
+    and every other: Seat {
+      other == seat or after.traders[other] == before.traders[other]
+    }
 }
 
 pub fn Game.board_card(self, at: BoardSlot) -> OrderCard { @orders[@board[at]].card }

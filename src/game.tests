@@ -1,4 +1,4 @@
-import ./cards { deal }
+import ./cards { Lot, deal }
 import ./fixtures { dodo, game_of, green_pair, ngowe, pass, ripe_dodo, soft_single }
 
 test "when everyone passes, the price falls a step and the fruit ripens a step" {
@@ -191,6 +191,58 @@ test "a basket that's another trader's, unsold or still at sea can't be placed" 
   var game = game_of([dodo(0)], [green_pair])
   _ = game.call([1])
   expect game.place(0, each(0, 1, 99), 0) fails :not_in_store
+}
+
+// The first trader has bought these baskets, and placed the first with an order for two.
+fn after_placing(lot: Lot) -> Game {
+  var game = game_of(lot, [green_pair])
+  _ = game.call([0])
+  _ = game.place(0, 0, 0)
+  game
+}
+
+test "a basket that's taken back is as if it had been kept, and can be placed again" {
+  var game = after_placing([dodo(0), ngowe(0)]), kept = game_of([dodo(0), ngowe(0)], [green_pair])
+  _ = kept.call([0])
+  passes = each(0, 4)
+  pass(edit game, passes)
+  pass(edit kept, passes)
+  expect game.take_back(0, 0) == 8 and game == kept
+  expect game.take_back(0, 0) fails :not_in_hand
+  expect game.place(0, 0, 1) == 8
+}
+
+test "a basket can't be taken back from another trader's order, a store or a lot" {
+  var game = after_placing([dodo(0), ngowe(0)])
+  (seat, id) = each((1, 0), (0, 1), (0, 2))
+  expect game.take_back(seat, id) fails :not_in_hand
+}
+
+test "a basket can't be taken back from an order that was completed or swapped" {
+  var game = after_placing([dodo(0), ngowe(0)])
+  if each(false, true) { game.swap(0, 0, 0) } else { _ = game.place(0, 1, 0) }
+  before = game
+  expect game.take_back(0, 0) fails :not_in_hand
+  expect game == before
+}
+
+test "a basket can be taken back until it would be rotten" {
+  var game = after_placing([dodo(0)])
+  pass(edit game, 12)
+  expect game.may_take_back(0, 0)
+  pass(edit game, 1)
+  expect game.take_back(0, 0) fails :rotten
+}
+
+test "a trader can repay with their last coins, but can't go into debt" {
+  var game = after_placing([dodo(0), dodo(0), dodo(0)])
+  pass(edit game, 4)
+  expect game.call([0]) == :sold(0, 9) and game.traders[0].coins == 8
+
+  var poorer = copy game
+  poorer.swap(0, 0, 1)
+  expect poorer.take_back(0, 0) fails :cannot_repay(8)
+  expect game.take_back(0, 0) == 8 and game.traders[0].coins == 0
 }
 
 test "a green basket can be kept until it's ripe" {
