@@ -2,7 +2,7 @@
 part proofs/sitting
 
 import ./cards { Fruit, stage_at }
-import ./game { BoardSlot, Game, Outcome, Seat, Slot, swap_cost }
+import ./game { BoardSlot, Game, Outcome, Seat, Slot, is_taken_back, swap_cost }
 import ./planning { has_nothing_due, place_due_baskets }
 import ./planning_spec {
   hand_of, holds_wanted_basket, leaves_alone, only_changes, worth_on_delivery,
@@ -23,6 +23,9 @@ pub type Sitting {
   pub readonly phase: Phase = :bidding,
   // A position in the player's store.
   pub readonly selected: Size = 0,
+  // The id of the basket that the player last placed by hand, while the chance to take it back
+  // lasts.
+  pub readonly last_placed: Size? = none,
   pub readonly news: Text,
 }
   // The rivals place each basket as soon as it falls due, as their bids suppose that they will.
@@ -41,10 +44,17 @@ pub type Sitting {
       not holds_wanted_basket(@game, seat)
     }
   }
+  claim if @last_placed is some(id) { id < @game.baskets.size and @phase is not :finished }
+  // Bids, passes and swaps don't end the chance to take a basket back.
+  claim every method except [go_on, place_selected, place_all, take_back] {
+    @last_placed == (old self).last_placed
+  }
 
 pub fn Sitting.new(game: Game) -> Sitting {
   proved require game.lot == 0
   proved require every basket in game.baskets { basket.place is :in_lot(_) }
+
+  claim result.last_placed is none
 
   Sitting { game, news: "The first boat is in. Karibu!" }
 }
@@ -188,8 +198,10 @@ pub fn Sitting.go_on(edit self) {
 
   claim if was.game.is_over() and has_nothing_due(was.game, player) { @game == was.game }
   claim if was.phase is :after_lot(_) and was.game.is_over() { @game == all_placed(was.game) }
+  claim @last_placed == if was.phase is :after_lot(_) { none } else { was.last_placed }
 
   if @phase is not :after_lot(_) { return }
+  @last_placed = none
   if not @game.is_over() {
     @game.open_lot()
     swaps = swap_for_rivals(edit @game)
@@ -260,9 +272,9 @@ pub fn Sitting.place_selected(edit self, slot: Slot) {
   claim if was.phase is not :finished
       and was.game.store(player).get(was.selected) is some(id)
       and was.game.hand(player)[slot].card.accepts(was.game.baskets[id].variety, was.game.age(id)) {
-    @game.baskets[id].place == :in_order(was.game.traders[player].hand[slot])
+    @game.baskets[id].place == :in_order(was.game.traders[player].hand[slot]) and @last_placed == id
   } else {
-    @game == was.game
+    @game == was.game and @last_placed == was.last_placed
   }
 
   claim only_changes(was.game, @game, player) and @phase == was.phase
@@ -286,6 +298,7 @@ pub fn Sitting.place_selected(edit self, slot: Slot) {
     return
   }
 
+  @last_placed = id
   @news = "The {customer} pays you {earned}."
   if order.filled + 1 == card.baskets { @add_news("That order is complete, and you draw another.") }
   @select_useful_basket()
@@ -298,8 +311,12 @@ pub fn Sitting.place_all(edit self) {
   claim @phase is :finished or @game == all_placed((old self).game)
   claim only_changes((old self).game, @game, player) and @phase == (old self).phase
 
+  // What it places is final, and ends the chance to take back what was placed before.
+  claim @last_placed == if @game == (old self).game { (old self).last_placed } else { none }
+
   if @phase is :finished { return }
   (placed, earned) = place_for_player(edit @game)
+  if placed > 0 { @last_placed = none }
   @news = if placed == 0 {
     "No basket is best placed now."
   } else {
@@ -307,6 +324,44 @@ pub fn Sitting.place_all(edit self) {
   }
 
   @select_useful_basket()
+}
+
+pub fn Sitting.can_take_back(self) -> Bool {
+  @last_placed is some(id) and @game.may_take_back(player, id)
+}
+
+// Takes back the basket that the player last placed by hand.
+pub fn Sitting.take_back(edit self) {
+  spec was = old self
+
+  claim if was.last_placed is some(id) and was.game.may_take_back(player, id) {
+    is_taken_back(was.game, @game, player, id)
+      and @game.store(player).get(@selected) == id
+      and @last_placed is none
+      and @phase == was.phase
+  } else {
+    self == Sitting { ..was, news: @news }
+  }
+
+  if @phase is :finished { return }
+  id = @last_placed else {
+    @news = "There's nothing to take back."
+    return
+  }
+
+  repaid = @game.take_back(player, id) catch refusal {
+    @news = match refusal {
+      :not_in_hand => "It's too late to take that basket back, since its order has left your hand."
+      :rotten => "It's too late to take that basket back, since it would be rotten by now."
+      :cannot_repay(pay) => "You can't repay {pay} with only {@game.traders[player].coins}."
+    }
+
+    return
+  }
+
+  @last_placed = none
+  @selected = @game.store(player).find(id) else panic("the basket isn't back in the store")
+  @news = "You take back the basket, and repay {repaid}."
 }
 
 // Gives up the order in `slot` for the board's card at `at`. Returns false if that's refused.

@@ -118,6 +118,52 @@ test "the player's swap places nothing, and selects a basket that the new order 
   expect sitting.game.store(player).size == 2 and sitting.selected == 1
 }
 
+test "a basket that's taken back is selected, though an earlier one would be of use" {
+  var sitting = alone_with([ngowe(0), dodo(0), ngowe(0)])
+  sitting.bid()
+  before = sitting.game
+  act(edit sitting, :place(1, 0))
+  sitting.take_back()
+  expect sitting.news == "You take back the basket, and repay 8."
+  expect sitting.game == before and sitting.selected == 1
+}
+
+test "what places nothing and opens no lot leaves the chance to take back" {
+  var sitting = alone_with([ngowe(0), ngowe(6)])
+  sitting.bid()
+  sitting.go_on()
+  sitting.place_selected(0)
+  act(edit sitting, each(Action.bid, :pass, :go_on, :place_all, :place(0, 1), :swap(0, 1)))
+  expect sitting.can_take_back()
+  sitting.take_back()
+  expect sitting.game.store(player)[..2] == [0, 1]
+}
+
+test "a placing that completes an order doesn't leave the one before it to take back" {
+  var sitting = alone_with([ngowe(0), dodo(6)])
+  sitting.bid()
+  sitting.place_selected(0)
+  sitting.place_selected(1)
+  before = sitting.game
+  for _ in 0..2 {
+    sitting.take_back()
+    expect sitting.news.ends_with("its order has left your hand.") and sitting.game == before
+  }
+}
+
+test "a player who has bid with a basket's pay can't take it back, and the bid stands" {
+  var sitting = alone_with([ngowe(0), ngowe(0), ngowe(0)])
+  sitting.bid()
+  sitting.go_on()
+  sitting.place_selected(0)
+  for _ in 0..2 { sitting.pass() }
+  sitting.bid()
+  before = sitting.game
+  expect not sitting.can_take_back()
+  sitting.take_back()
+  expect sitting.news == "You can't repay 8 with only 2." and sitting.game == before
+}
+
 test "the player hears when their fruit rots" {
   rotting = each(1, 2)
   var sitting = alone_with(List.filled(rotting, ngowe(12)) + [ngowe(11)])
@@ -148,7 +194,7 @@ test "the last lot can be placed until the player ends the game, which places it
   expect (sitting.news == "Your last 3 baskets were placed, and earned 27.") == has_ended
 }
 
-type Action = bid | pass | go_on | place(Size, Slot) | place_all | swap(BoardSlot, Slot)
+type Action = bid | pass | go_on | place(Size, Slot) | place_all | swap(BoardSlot, Slot) | take_back
 
 test "whatever the player does, the game can be played to a result that then stands" (
   seed: Int,
@@ -227,6 +273,7 @@ fn act(edit sitting: Sitting, action: Action) {
     :pass => sitting.pass()
     :go_on => sitting.go_on()
     :place_all => sitting.place_all()
+    :take_back => sitting.take_back()
     :swap(at, slot) => _ = sitting.swap(at, slot)
     :place(position, slot) => {
       sitting.select(position)
@@ -431,6 +478,77 @@ test "whatever the player does, nobody swaps twice for one boat or into debt" (
           swaps.add(swap)
         }
       }
+    }
+  }
+}
+
+// What a plain model of taking back remembers of a placing.
+data Placing { id: Size, slot: Slot, order: Size, paid: Int }
+
+// Takes back on a copy, and compares that with what the ticket says of this placing.
+fn check_taking_back(before: Sitting, latest: Placing?) {
+  var after = copy before
+  after.take_back()
+  (was, game) = (before.game, after.game)
+  expect before.can_take_back() == (game != was)
+
+  Placing { id, slot, order, paid } = latest else {
+    expect game == was and after.news == "There's nothing to take back."
+    return
+  }
+
+  coins = was.traders[player].coins
+  refusal = if was.traders[player].hand[slot] != order {
+    "left your hand."
+  } else if was.age(id) >= 14 {
+    "rotten by now."
+  } else if coins < paid {
+    "You can't repay {paid} with only {coins}."
+  } else {
+    ""
+  }
+
+  if not refusal.is_empty() {
+    expect after.news.ends_with(refusal) and after == Sitting { ..before, news: after.news }
+    return
+  }
+
+  var baskets = copy was.baskets, orders = copy was.orders, traders = was.traders
+  baskets[id].place = :in_store(player)
+  orders[order].filled -= 1
+  traders[player].coins -= paid
+  expect game.baskets == baskets and game.orders == orders and game.traders == traders
+  expect (game.clock, game.lot, game.rate, game.board) == (was.clock, was.lot, was.rate, was.board)
+  expect after.phase == before.phase and game.store(player)[after.selected] == id
+}
+
+test "whatever the player does, taking back goes as the plain model says" (
+  seed: Int,
+  turns: [(Slot, Action, Action); 30],
+) {
+  var sitting = Sitting.new(Game.new(deal(seed))), latest: Placing? = none
+  for (slot, first, second) in turns {
+    for action in [Action.pass, :bid, :place(0, slot), first, :go_on, :place(1, slot), second] {
+      before = sitting
+      act(edit sitting, action)
+      if sitting.phase is :finished { return }
+
+      (was, game) = (before.game, sitting.game)
+      match action {
+        :place(position, with_slot) if game != was => {
+          latest = Placing {
+            id: was.store(player)[position],
+            slot: with_slot,
+            order: was.traders[player].hand[with_slot],
+            paid: game.traders[player].coins - was.traders[player].coins,
+          }
+        }
+        :place_all | :take_back if game != was => latest = none
+        :go_on if before.phase is :after_lot(_) => latest = none
+        else => {}
+      }
+
+      check_taking_back(sitting, latest)
     }
   }
 }
