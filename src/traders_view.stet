@@ -8,7 +8,7 @@ import ./planning { Move, plan_for_store, swap_gains }
 import ./rivals { Rival }
 import ./sitting { Sitting, name_of, player }
 
-pub fn show(edit sitting: Sitting, edit chosen_card: BoardSlot?) {
+pub fn show(edit sitting: Sitting, edit chosen_card: BoardSlot?, offers_take_back: Bool) {
   if chosen_card is some(at) {
     chosen_card = board_panel(sitting.game, at)
   } else {
@@ -17,7 +17,7 @@ pub fn show(edit sitting: Sitting, edit chosen_card: BoardSlot?) {
 
   ui.row(height: :fill, () => {
     orders_panel(sitting.game)
-    store_panel(edit sitting, takes_focus: chosen_card is none)
+    store_panel(edit sitting, takes_focus: chosen_card is none, offers_take_back)
   })
 }
 
@@ -98,10 +98,11 @@ fn orders_panel(game: Game) {
   })
 }
 
-fn store_panel(edit sitting: Sitting, takes_focus: Bool) {
+fn store_panel(edit sitting: Sitting, takes_focus: Bool, offers_take_back: Bool) {
   held = sitting.game.store(player).map(id => sitting.game.fruit(id))
   moves = plan_for_store(sitting.game, player).moves
-  ui.panel("Your baskets ({held.size})", width: :fill, () => {
+  title = "Your baskets ({held.size})" + if offers_take_back { " · u take back" } else { "" }
+  ui.panel(title, width: :fill, () => {
     if held.is_empty() {
       hint = if sitting.game.is_over() {
         "No baskets left."

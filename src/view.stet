@@ -77,7 +77,7 @@ fn page(edit app: App) {
     key_bar([("n", "new game"), ("?", "rules"), ("q", "quit")])
     if ui.is_pressed(:char('n')) { app = new_game(app.deal_number +% 1) }
   } else {
-    table_screen(edit app.sitting, edit app.chosen_card)
+    table_screen(edit app.sitting, edit app.chosen_card, app.is_confirming_quit)
   }
 
   if ui.is_pressed(:char('?')) { app.rules_page = :auction }
@@ -104,9 +104,10 @@ fn title_bar(sitting: Sitting) {
   )
 }
 
-fn table_screen(edit sitting: Sitting, edit chosen_card: BoardSlot?) {
+fn table_screen(edit sitting: Sitting, edit chosen_card: BoardSlot?, is_confirming_quit: Bool) {
+  offers_take_back = chosen_card is none and not is_confirming_quit and sitting.can_take_back()
   quay_view.show(sitting)
-  traders_view.show(edit sitting, edit chosen_card)
+  traders_view.show(edit sitting, edit chosen_card, offers_take_back)
   ui.column(height: :fixed(2), padding: (1, 0), () => ui.text(sitting.news))
 
   if chosen_card is some(at) {
@@ -137,6 +138,7 @@ fn handle_table_keys(edit sitting: Sitting) {
   }
 
   if ui.is_pressed(:char('a')) { sitting.place_all() }
+  if ui.is_pressed(:char('u')) { sitting.take_back() }
 }
 
 const other_keys: List<(Text, Text)> = [("?", "rules"), ("q", "quit")]
