@@ -24,7 +24,10 @@ pub fn rules(page: RulesPage) {
   scene()
   ui.column(height: :fill, gap: 1, padding: (2, 1), () => match page {
     :auction => auction_rules()
-    :swapping => swapping_rules()
+    :swapping => {
+      swapping_rules()
+      taking_back_rules()
+    }
   })
 }
 
@@ -58,9 +61,17 @@ fn swapping_rules() {
       + "lost. Your rivals may swap as a lot opens."
   )
   ui.text(
-    "A swap's gain is how much it raises this sum, less the coin: the most that your orders would "
-      + "pay for your baskets, plus the lot's worth at the price now called, even if you can't "
-      + "afford it. In a pause, that's the next lot at its opening price."
+    "A swap's gain is how much it raises this sum, less the coin: the most your orders would pay "
+      + "for your baskets, plus the lot's worth at the price now called, affordable or not. In a "
+      + "pause, use the next lot's opening price."
+  )
+}
+
+fn taking_back_rules() {
+  ui.text(
+    "Press u to take back the last basket you placed with 1, 2 or 3, and repay what it paid. It's "
+      + "too late once you go on with Enter, the a key places a basket, the order leaves your hand "
+      + "or the basket would be rotten."
   )
 }
 

@@ -61,7 +61,12 @@ fn page(edit app: App) {
   is_finished = app.sitting.phase is :finished
   if app.rules_page is some(rules_page) {
     pages.rules(rules_page)
-    turn_page = if rules_page is :auction { ("→", "swapping") } else { ("←", "the auction") }
+    turn_page = if rules_page is :auction {
+      ("→", "swapping and taking back")
+    } else {
+      ("←", "the auction")
+    }
+
     key_bar([turn_page, ("enter", if is_finished { "back" } else { "play" }), ("q", "quit")])
     if ui.is_pressed(:right) { app.rules_page = :swapping }
     if ui.is_pressed(:left) { app.rules_page = :auction }

@@ -132,8 +132,9 @@ test "the rules have a second page on swapping, which fits the screen and leads 
   second = screen_after(App.new(1), next_page)
   expect second.contains("Once for each boat, you may pay 1 coin to swap")
   expect second.contains("opening price.") and not second.contains("…")
+  expect second.contains("Press u to take back") and second.contains("would be rotten.")
   expect second.ends_with("\n← the auction enter play q quit")
-  expect screen_after(App.new(1), "{next_page}{next_page}b as123") == second
+  expect screen_after(App.new(1), "{next_page}{next_page}b as123u") == second
   expect screen_after(App.new(1), next_page + each(previous_page, "\r?"))
     == screen_after(App.new(1), "")
   expect screen_after(App.new(1), next_page + each("\r", escape, "?"))
@@ -205,7 +206,8 @@ test "in deal 534, Enter places what's left of the last lot, which wins the game
 test "in deal 534, ? shows the rules from the results, where n waits until they're back" {
   results = screen_after_last_lot(534, bids_in_534, "\r")
   rules = screen_after_last_lot(534, bids_in_534, "\r?")
-  expect rules.contains("Mombasa.") and rules.ends_with("\n→ swapping enter back q quit")
+  expect rules.contains("Mombasa.")
+    and rules.ends_with("\n→ swapping and taking back enter back q quit")
   expect results.ends_with("\nn new game ? rules q quit")
   expect screen_after_last_lot(534, bids_in_534, "\r?n") == rules
   expect screen_after_last_lot(534, bids_in_534, "\r?n\r") == results
@@ -552,12 +554,12 @@ test "every screen of a game offers the rules, which take no other key and lead 
   rules = area(screen_after(App.new(0), ""), 1, 22, 0, 80)
   play_through(0, (sitting, screen) => {
     var app = App { deal_number: 0, sitting }, session = ui.Session.new((80, 24))
-    session.send_keys("?b a123ns")
+    session.send_keys("?b a123nsu")
     shown = render(edit session, edit app)
     expect area(shown, 1, 22, 0, 80) == rules
 
     action = if sitting.phase is :finished { "back" } else { "play" }
-    expect area(shown, 23, 1, 0, 80) == ["→ swapping enter {action} q quit"]
+    expect area(shown, 23, 1, 0, 80) == ["→ swapping and taking back enter {action} q quit"]
     session.send_keys(way_back)
     expect render(edit session, edit app) == screen and screen.contains("? rules")
   })
