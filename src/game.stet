@@ -116,7 +116,7 @@ spec fn keeps_baskets(before: [Basket], after: [Basket]) -> Bool {
   }
 }
 
-spec fn keeps_placings(before: [Basket], after: [Basket]) -> Bool {
+pub spec fn keeps_placings(before: [Basket], after: [Basket]) -> Bool {
   before.size <= after.size and every id in 0..before.size {
     before[id].place is not :in_order(_) or after[id].place == before[id].place
   }

@@ -3,7 +3,9 @@
 part proofs/planning
 
 import ./cards { Fruit, OrderCard, lot_count }
-import ./game { BoardSlot, Game, Order, Seat, Slot, board_size, hand_size, swap_cost }
+import ./game {
+  BoardSlot, Game, Order, Seat, Slot, board_size, hand_size, keeps_placings, swap_cost,
+}
 import ./planning_spec {
   added_by, can_follow, could_take, earnings, filled_after, follows_plan, fruit_at, hand_of,
   held_by, holds_wanted_basket, is_useless_on_delivery, keeps_to_plan, kept_after, most_by_placing,
@@ -323,15 +325,23 @@ pub fn place_due_baskets(edit game: Game, seat: Seat) -> Int {
   claim if has_nothing_due(old game, seat) { game == old game }
   claim if game.is_over() { not holds_wanted_basket(game, seat) }
   claim game.traders[seat].coins == (old game).traders[seat].coins + result and result >= 0
-  claim only_changes(old game, game, seat)
+  claim only_changes(old game, game, seat) and keeps_placings((old game).baskets, game.baskets)
+  claim game == old game or held_by(game, seat).size < held_by(old game, seat).size
 
   var earned = 0
   while moves_due(game, seat).first() is some(move) {
     invariant only_changes(old game, game, seat)
+    invariant keeps_placings((old game).baskets, game.baskets)
+    invariant game == old game or held_by(game, seat).size < held_by(old game, seat).size
 
-    earned += game.place(seat, game.store(seat)[move.basket], move.slot) catch refusal {
+    spec before = game
+    id = game.store(seat)[move.basket]
+    earned += game.place(seat, id, move.slot) catch refusal {
       panic("a planned move was refused: {refusal}")
     }
+
+    prove game.baskets == before.baskets.with_item_at(id, game.baskets[id])
+    prove held_by(game, seat).size == held_by(before, seat).size - 1
   }
 
   earned

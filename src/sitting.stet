@@ -2,7 +2,7 @@
 part proofs/sitting
 
 import ./cards { Fruit, stage_at }
-import ./game { BoardSlot, Game, Outcome, Seat, Slot, is_taken_back, swap_cost }
+import ./game { BoardSlot, Game, Outcome, Seat, Slot, is_taken_back, keeps_placings, swap_cost }
 import ./planning { has_nothing_due, place_due_baskets }
 import ./planning_spec {
   hand_of, holds_wanted_basket, leaves_alone, only_changes, worth_on_delivery,
@@ -45,6 +45,8 @@ pub type Sitting {
     }
   }
   claim if @last_placed is some(id) { id < @game.baskets.size and @phase is not :finished }
+  // Only the player's taking back gets a basket out of an order, so the rivals never do it.
+  claim every method except [take_back] { keeps_placings((old self).game.baskets, @game.baskets) }
   // Bids, passes and swaps don't end the chance to take a basket back.
   claim every method except [go_on, place_selected, place_all, take_back] {
     @last_placed == (old self).last_placed
@@ -159,9 +161,11 @@ fn place_for_rivals(edit game: Game) -> List<(Rival, Int)> {
   claim game.boat == (old game).boat
   claim game.traders[player] == (old game).traders[player]
   claim hand_of(game, player) == hand_of(old game, player)
+  claim keeps_placings((old game).baskets, game.baskets)
 
   var earnings = List<(Rival, Int)>()
   for at, rival in Rival.all {
+    invariant keeps_placings((old game).baskets, game.baskets)
     invariant every seat: Seat {
       if 1 <= seat <= at { has_nothing_due(game, seat) }
     }
@@ -225,11 +229,13 @@ fn swap_for_rivals(edit game: Game) -> List<(Seat, Int)> {
 
   claim every seat: Seat { seat == player or has_nothing_due(game, seat) }
   claim leaves_alone(old game, game, player) and game.boat == (old game).boat
+  claim keeps_placings((old game).baskets, game.baskets)
 
   var swaps = List<(Seat, Int)>()
   for seat in game.queue() {
     invariant every other: Seat { other == player or has_nothing_due(game, other) }
     invariant leaves_alone(old game, game, player) and game.boat == (old game).boat
+    invariant keeps_placings((old game).baskets, game.baskets)
 
     if seat == player { continue }
     swap = rivals.chosen_swap(game, seat) else continue

@@ -1,4 +1,5 @@
-// A rule that compares two ways of playing. Nothing calls this, which is only here for its claim.
+// Rules that compare two ways of playing. Nothing calls these, which are only here for their
+// claims.
 part of sitting
 
 // Ending the game leaves every coin, basket and order the same, whether or not the player has just
@@ -20,4 +21,24 @@ fn all_placed(game: Game) -> Game {
   var placed = copy game
   _ = place_due_baskets(edit placed, player)
   placed
+}
+
+// Placing the selected basket and taking it straight back leaves the game and the selection as they
+// were, unless that basket completes its order.
+pub fn taking_back_undoes_placing(sitting: Sitting, slot: Slot) -> Bool {
+  claim result
+
+  var tried = copy sitting
+  tried.place_selected(slot)
+  order = sitting.game.hand(player)[slot]
+  if tried.game == sitting.game or order.filled + 1 == order.card.baskets { return true }
+
+  spec id = sitting.game.store(player)[sitting.selected]
+  prove tried.last_placed == id and tried.game.may_take_back(player, id)
+  tried.take_back()
+  prove tried.game.baskets == sitting.game.baskets
+  prove tried.game.orders == sitting.game.orders
+  prove tried.game.traders == sitting.game.traders
+  prove tried.game == sitting.game
+  tried.game == sitting.game and tried.phase == sitting.phase and tried.selected == sitting.selected
 }
