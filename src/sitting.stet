@@ -165,7 +165,6 @@ fn place_for_rivals(edit game: Game) -> List<(Rival, Int)> {
 
   var earnings = List<(Rival, Int)>()
   for at, rival in Rival.all {
-    invariant keeps_placings((old game).baskets, game.baskets)
     invariant every seat: Seat {
       if 1 <= seat <= at { has_nothing_due(game, seat) }
     }

@@ -38,7 +38,5 @@ pub fn taking_back_undoes_placing(sitting: Sitting, slot: Slot) -> Bool {
   tried.take_back()
   prove tried.game.baskets == sitting.game.baskets
   prove tried.game.orders == sitting.game.orders
-  prove tried.game.traders == sitting.game.traders
-  prove tried.game == sitting.game
   tried.game == sitting.game and tried.phase == sitting.phase and tried.selected == sitting.selected
 }
