@@ -36,9 +36,11 @@ fn main() {
   wait_for(terminal, edit screen, "You have 29 coins")
   terminal.add("b".bytes)
   wait_for(terminal, edit screen, "You buy the lot")
+  terminal.add("u".bytes)
+  wait_for(terminal, edit screen, "There's nothing to take back.")
 
   // Eight passes see off any lot, and Space does nothing once it has gone.
-  terminal.add("a\r        ".repeat(18).bytes)
+  terminal.add("123ua\r        ".repeat(18).bytes)
   terminal.add("\r".bytes)
   wait_for(terminal, edit screen, "The last boat has sailed")
   terminal.add("q".bytes)
