@@ -17,6 +17,7 @@ It needs a window of at least 80 by 24.
 | Enter | Go on to the next lot, or after the last one, end the game |
 | ↑ ↓, then 1, 2 or 3 | Choose a basket, and place it with that order |
 | a | Place every basket that's best placed now |
+| u | Take back the last basket that you placed with 1, 2 or 3 |
 | s | Open or close the board. There ↑ ↓ choose a card, and 1, 2 or 3 gives up that order for it |
 | ? | Show the rules, whose two pages ← and → turn |
 | n | Start a new game, from the results |
@@ -31,6 +32,9 @@ It needs a window of at least 80 by 24.
   their store ripens all the fruit one more step. A lot that nobody takes even free is thrown out.
 - An order pays for each basket, and a bonus for its last. Then you draw another. Some orders ask
   for one variety: Ngowe, Boribo or Dodo. You can keep a basket until it's right for an order.
+- You can take back the last basket that you placed with 1, 2 or 3, and repay what it paid. The
+  chance lasts until Enter opens the next lot or ends the game, or the a key places a basket. It's
+  refused if the order has been completed or swapped, the basket would be rotten, or you can't repay.
 - The board has three more order cards, and is laid afresh as each boat's first lot opens. Once for
   each boat, a trader may pay 1 coin to swap an order for one of them. A partly filled order keeps its
   baskets and you keep their pay, but its bonus is lost. You can swap until the last lot has gone.
@@ -70,7 +74,8 @@ The auction:
 The orders:
 - Every card that's dealt pays what the table above says, and a bonus of 3 for each basket after its
   first. How many there are of each card is only tested.
-- A basket fills at most one order and stays there, and no order takes more than it asks for.
+- A basket fills at most one order, and stays there unless you take it back. No order takes more than
+  it asks for.
 - A basket can be placed just when it's in its owner's store and the order wants its ripeness and
   variety. That pays its owner what the card says, and nobody else.
 - Apart from a swap, an order leaves a hand just when it's complete, and the next card of the deck
@@ -95,6 +100,18 @@ Swapping:
 - The swap that a computer trader chooses is the one of greatest gain, if they may swap and that's 7
   or more. Ties go to the lowest board number, then the lowest order number. When they choose, and
   that they make the swap they chose, is only tested.
+
+Taking back:
+- Placing a basket and taking it straight back leaves the game and your selection just as they were,
+  unless that basket completes its order, when it's too late.
+- Taking back changes only that basket, its order and your coins. The basket is back in your store,
+  selected and as old as ever by the clock. You repay what the card pays for a basket.
+- Only your latest placing by hand can be taken back, and only once. The chance ends when you go on
+  from a pause, or when placing all that's due places something. Bids, passes, swaps and placings that
+  are refused don't end it.
+- Within that chance, it's refused just when the order has left your hand, the basket would be rotten
+  or you can't repay. A refusal changes only the news. Which reason it gives is only tested.
+- Nothing else gets a basket out of an order, so the computer traders never take one back.
 
 A lot's worth, and the computer traders:
 - The plan for a trader's baskets can be followed, and no way of sharing them among the orders in
@@ -123,7 +140,8 @@ short of the screen and the keys. src/planning_spec.stet defines "the most" and 
   reaches its results.
 - The screen, the news and the keys. Each panel and the results are compared with the game behind
   them, at every turn of several whole games. That includes the queue that's shown, the
-  board and its gains, the gain beside the s key, and the line about your last baskets.
+  board and its gains, the gain beside the s key, "u take back", and the line about your last baskets.
+- That u does nothing on the board, the rules or the question on quitting.
 - That until the last Enter, only the keys a, 1, 2 and 3 place your baskets, and quitting doesn't.
 
 Indexes and arithmetic that the compiler couldn't prove safe are checked at run time, and so is that
