@@ -105,7 +105,7 @@ Taking back:
 - Placing a basket and taking it straight back leaves the game and your selection just as they were,
   unless that basket completes its order, when it's too late.
 - Taking back changes only that basket, its order and your coins. The basket is back in your store,
-  selected and as old as ever by the clock. You repay what the card pays for a basket.
+  selected, and as ripe as if you'd kept it. You repay what the card pays for a basket.
 - Only your latest placing by hand can be taken back, and only once. The chance ends when you go on
   from a pause, or when placing all that's due places something. Bids, passes, swaps and placings that
   are refused don't end it.
