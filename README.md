@@ -60,6 +60,9 @@ called. In a pause, that's the next lot at its opening price. As each lot but th
 computer traders take turns in queue order, and make their best swap if it gains 7 or more.
 
 ## What's proved
+The proofs are about the game's moves and figures. That each key makes the right move, and that the
+screen shows the right figures, is only tested. Nor do the proofs rule out a crash or an endless loop.
+
 The auction:
 - A bid is refused just when it's for more coins than the bidder holds, or the auction is over.
   Nobody is ever in debt. The lot goes to the bidder who has waited longest, who alone pays, and pays
@@ -84,8 +87,9 @@ The orders:
   your coins only if you bid and get the lot. Neither that call nor going on to the next lot places
   any of your baskets.
 - When the results show, nobody holds a basket that one of their orders would take and pay for.
-- Ending the game gives the same coins and winners whether or not you've just placed all that's
-  best placed now. It ripens no fruit, costs you nothing and changes nobody else's coins.
+- Ending the game ripens no fruit, costs you nothing and changes nobody else's coins.
+- The final coins and winners are the same whether or not you press a just before the end. That
+  doesn't go for placing the "now!" baskets by hand, which can draw new orders in another sequence.
 
 Swapping:
 - Nobody swaps twice for one boat, or into debt. A swap is refused just when the trader has used this
@@ -95,8 +99,8 @@ Swapping:
   ripens, and the price and the queue stay as they were.
 - The board's cards are unfilled, and in nobody's hand. It starts with the three cards after the
   hands, a gap takes the deck's next card, and a later boat's board takes the next three.
-- A swap's gain is just what really making it does to the sum of the trader's coins, the most that
-  their orders would pay for their baskets, and the lot's worth.
+- Making a swap changes this sum by exactly its gain: the trader's coins, plus the most that their
+  orders would pay for their baskets, plus the lot's worth.
 - The swap that a computer trader chooses is the one of greatest gain, if they may swap and that's 7
   or more. Ties go to the lowest board number, then the lowest order number. When they choose, and
   that they make the swap they chose, is only tested.
@@ -107,29 +111,28 @@ Taking back:
 - Taking back changes only that basket, its order and your coins. The basket is back in your store,
   selected, and as ripe as if you'd kept it. You repay what the card pays for a basket.
 - Only your latest placing by hand can be taken back, and only once. The chance ends when you go on
-  from a pause, or when placing all that's due places something. Bids, passes, swaps and placings that
-  are refused don't end it.
+  from a pause, or when the a key places a basket. A bid, a pass, a swap or a refused placing doesn't
+  end it.
 - Within that chance, it's refused just when the order has left your hand, the basket would be rotten
   or you can't repay. A refusal changes only the news. Which reason it gives is only tested.
 - Nothing else gets a basket out of an order, so the computer traders never take one back.
 
 A lot's worth, and the computer traders:
-- The plan for a trader's baskets can be followed, and no way of sharing them among the orders in
-  hand pays more. It counts on one step of ripening for each lot that's left.
+- The advice for a trader's baskets can be followed, and no way of sharing them among the orders in
+  hand pays more. That counts only one step of ripening for each lot that's left, and no order that's
+  yet to be drawn, so other play may earn more in the end.
 - A lot's worth is the most that those orders would pay with the lot, as it will be when delivered,
-  less the most that they'd pay without it. At each step before then, the baskets that are due in a
-  best plan are taken as placed. It's never negative, and it's 0 if no order could take any of the
-  lot in time.
-- In the game that you play, the computer traders never hold back a basket that their plan calls
-  for. One who buys a lot pays less than it's worth to them, and a lot is only thrown out if it's
-  worth nothing to all three.
+  less the most that they'd pay without it. It supposes that baskets are placed as advised until
+  then. It's never negative, and it's 0 if no order could take any of the lot in time.
+- The computer traders never hold back a basket that their advice says to place now. One who buys a
+  lot pays less than it's worth to them, and a lot is only thrown out if it's worth nothing to all
+  three.
 
-The proofs cover calls that return, so they don't rule out a panic or an endless loop. They stop
-short of the screen and the keys. src/planning_spec.stet defines "the most" and "worth" for them.
+src/planning_spec.stet defines "the most" and "worth" for the proofs.
 
 ## What's only tested
-- That the computer traders and the a key place only what the plan calls for, and that the computer
-  traders collect all that they valued a lot at, in whole games.
+- That the computer traders and the a key place only what's advised, and that the computer traders
+  collect all that they valued a lot at, unless they swap an order away.
 - That a lot's worth is what really buying it adds to a store. The worth for a later price is also
   the worth when that price is called, if you follow the advice and draw no new order.
 - That the computer traders swap just as a lot opens, in queue order and after any new board is laid.
