@@ -39,3 +39,38 @@ Two other gaps in NOTES.md can mislead a player, but the owner has already chose
   back the "now!" Ngowe adds 24.
 - In deal 57, buy only boat 6's second lot, at its opening price, and press Enter. All four baskets
   are marked "spare", but two passes later the Boribo earns 4.
+
+## 2027-01-07, at 43906d6
+**No bug found.** This review looked where the one above didn't: at the drawing, the terminal, the
+deal and the computer traders' play. Keys are written as above.
+
+### What I tried
+- Deals 1000 to 1079 in the built program, at 80 by 24, 81 by 25 and 133 by 50, with about 16,000
+  random keys, clicks and turns of the wheel. They included Tab, Home, End, Page Up and Page Down.
+  No text ended in an ellipsis, and the list of baskets was always filled, with its selection in
+  view. At 438 points, the same input sent in one burst gave the same screen.
+- The arrows at both ends of the board, which left the selected basket alone.
+- Ctrl-Z and `fg`, Ctrl-L, four signals, closing the terminal, NO_COLOR, other values of TERM, keys
+  with Ctrl or Alt, function keys, and other ways of writing `--deal 16`. In windows down to 1 by 1,
+  the game waited, and q could be confirmed or taken back.
+- Deals 0 to 19,999 through the game's own code, with four styles of play, in none of which the
+  player swapped or placed by hand:
+  - The final coins always matched what orders had paid, less the prices and the swaps.
+  - Each of the computer traders' 321,031 purchases raised their coins plus their baskets' pay by at
+    least its worth less its price.
+  - In all 7,905 presses of a that placed something and drew no order, it placed just the "now!"
+    baskets, each with the order that was advised.
+  - The longest news had 136 characters, and there's room for two rows of 78. The largest store had
+    11 baskets, in deal 17490, and it scrolled to its end in the built program.
+  - No two deals had the same lots, and each card came first about as often as its share of the deck.
+- Whether the player's seat is fair. Bidding and swapping much as Amina does, the player won or shared
+  1,435 of 5,000 games, to her 1,532. Without swapping, that fell to 689.
+
+### For the owner to decide
+The questions above are still open, and here is one more.
+
+4. **Should a pass move the selection off the basket that you chose?** It goes back to the first
+   basket that an order would take. In deal 49, type `b/` and ↓ to choose the Boribo that's marked
+   "order 3 in 1". Then `_3` places the Ngowe above it instead. It isn't a bug, since the marker
+   shows the move, and u undoes it here. But u can't if the basket completes its order, and NOTES.md
+   mentions this move only after a placing or a swap.
