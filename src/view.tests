@@ -892,3 +892,71 @@ test "at every turn of a game, taking back is offered just when u would work" {
 
   expect offers > 0
 }
+
+const home = "\x1b[H"
+
+// The keys that choose the player's nth basket, counting from 1.
+fn choose(nth: Int) -> Text { home + down.repeat(nth - 1) }
+
+// The player's baskets that are in view, without their advice, as in "▸Ngowe soft 2".
+fn baskets_shown(screen: Str) -> List<Text> {
+  rows = basket_rows(screen).filter(row => row.contains(" left "))
+  rows.map(row => "{row.cut_text(" left ").0.trim()}")
+}
+
+test "in deal 267, the chosen Boribo is still selected after two passes, and the stall gets it" {
+  chosen = "b\r{choose(3)}"
+  expect screen_after(new_game(267), chosen).contains("▸Boribo green 2 left order 3 in 2")
+  expect baskets_shown(screen_after(new_game(267), "{chosen}  "))[2] == "▸Boribo ripe 4"
+
+  placed = screen_after(new_game(267), "{chosen}  3")
+  expect placed.contains("You have 8 coins") and placed.contains("Your baskets (3)")
+  expect baskets_shown(placed).count(row => row.contains("Ngowe")) == 3
+
+  sold_out = screen_after(new_game(267), "{chosen}  3a a")
+  expect sold_out.contains("You have 38 coins") and sold_out.contains("Your baskets (0)")
+}
+
+test "in deal 49, a first lot selects a basket of use, and a pass keeps the one that's chosen" {
+  expect baskets_shown(screen_after(new_game(49), "b"))[1].starts_with("▸Ngowe")
+  placed = screen_after(new_game(49), "b\r{down} 3")
+  expect placed.contains("You have 8 coins")
+  expect baskets_shown(placed).map(row => "{row.cut_last(' ').0}")
+    == ["Boribo green", "▸Ngowe ripe", "Dodo ripe"]
+}
+
+test "in deal 37, the marker moves up with its basket when one above it rots" {
+  keys = "   b\r b\r {choose(3)}"
+  before = baskets_shown(screen_after(new_game(37), keys))
+  expect before.size == 4 and before[0] == "Boribo soft 1" and before[2] == "▸Ngowe soft 3"
+  after = baskets_shown(screen_after(new_game(37), "{keys} "))
+  expect after.size == 3 and after[1] == "▸Ngowe soft 2"
+}
+
+test "in deal 8, a basket stays selected through a rival's purchase, until it rots" {
+  chosen = "b\r{choose(4)}"
+  expect baskets_shown(screen_after(new_game(8), chosen))[3] == "▸Boribo ripe 1"
+  pause = screen_after(new_game(8), "{chosen}    ")
+  expect pause.contains("Baraka buys the lot for 16 coins.")
+  expect baskets_shown(pause)[3] == "▸Boribo soft 1"
+  expect baskets_shown(screen_after(new_game(8), "{chosen}    \r"))[3] == "▸Boribo soft 1"
+
+  left = baskets_shown(screen_after(new_game(8), "{chosen}    \r "))
+  expect left.size == 3 and left[1].starts_with("▸Ngowe soft")
+}
+
+test "in deal 215, buying a second lot leaves the same basket selected" {
+  screen = screen_after(new_game(215), "   b\r {choose(2)}b")
+  expect screen.contains("You buy the lot for 18 coins.") and screen.contains("You have 0 coins")
+  expect screen.contains("Your baskets (6)")
+  expect baskets_shown(screen)[0].starts_with("Ngowe")
+  expect baskets_shown(screen)[1].starts_with("▸Ngowe")
+}
+
+test "in deal 0, an a that places nothing leaves the same basket selected" {
+  chosen = "b\r{choose(2)}"
+  before = baskets_shown(screen_after(new_game(0), chosen))
+  expect before.filter(row => row.contains("Dodo"))[1].starts_with("▸")
+  screen = screen_after(new_game(0), "{chosen}a")
+  expect screen.contains("\nNo basket is best placed now.\n") and baskets_shown(screen) == before
+}
