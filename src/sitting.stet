@@ -21,8 +21,8 @@ pub type Phase = bidding | after_lot(Hammer) | finished
 pub type Sitting {
   pub readonly game: Game,
   pub readonly phase: Phase = :bidding,
-  // A position in the player's store.
-  pub readonly selected: Size = 0,
+  // The id of the basket that 1, 2 or 3 would place.
+  pub readonly selected: Size? = none,
   // The id of the basket that the player last placed by hand, while the chance to take it back
   // lasts.
   pub readonly last_placed: Size? = none,
@@ -259,15 +259,23 @@ fn place_for_player(edit game: Game) -> (Int, Int) {
   (held - game.store(player).size, earned)
 }
 
-pub fn Sitting.select(edit self, position: Size) { @selected = position }
+// Selects the basket at this position in the player's store.
+pub fn Sitting.select(edit self, position: Size) {
+  require position < @game.store(player).size
+
+  @selected = @game.store(player)[position]
+}
 
 // Selects the first basket that an order would take now, or else the first of all.
 fn Sitting.select_useful_basket(edit self) {
   hand = @game.hand(player)
-  @selected = @game.store(player).find_where(id => {
+  store = @game.store(player)
+  position = store.find_where(id => {
     fruit = @game.fruit(id)
     hand.any(order => order.card.accepts(fruit.variety, fruit.age))
   }) else 0
+
+  @selected = store.get(position)
 }
 
 pub fn Sitting.place_selected(edit self, slot: Slot) {
@@ -275,7 +283,7 @@ pub fn Sitting.place_selected(edit self, slot: Slot) {
 
   // Until the player ends the game, the chosen basket is placed if the order will take it.
   claim if was.phase is not :finished
-      and was.game.store(player).get(was.selected) is some(id)
+      and was.selected is some(id)
       and was.game.hand(player)[slot].card.accepts(was.game.baskets[id].variety, was.game.age(id)) {
     @game.baskets[id].place == :in_order(was.game.traders[player].hand[slot]) and @last_placed == id
   } else {
@@ -285,7 +293,7 @@ pub fn Sitting.place_selected(edit self, slot: Slot) {
   claim only_changes(was.game, @game, player) and @phase == was.phase
 
   if @phase is :finished { return }
-  id = @game.store(player).get(@selected) else {
+  id = @selected else {
     @news = "You have no basket to place."
     return
   }
@@ -341,7 +349,7 @@ pub fn Sitting.take_back(edit self) {
 
   claim if was.last_placed is some(id) and was.game.may_take_back(player, id) {
     is_taken_back(was.game, @game, player, id)
-      and @game.store(player).get(@selected) == id
+      and @selected == id
       and @last_placed is none
       and @phase == was.phase
   } else {
@@ -365,7 +373,7 @@ pub fn Sitting.take_back(edit self) {
   }
 
   @last_placed = none
-  @selected = @game.store(player).find(id) else panic("the basket isn't back in the store")
+  @selected = id
   @news = "You take back the basket, and repay {repaid}."
 }
 

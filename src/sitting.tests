@@ -276,7 +276,9 @@ fn act(edit sitting: Sitting, action: Action) {
     :take_back => sitting.take_back()
     :swap(at, slot) => _ = sitting.swap(at, slot)
     :place(position, slot) => {
-      sitting.select(position)
+      // A drawn position may be past the end of the store.
+      held = sitting.game.store(player).size
+      if held > 0 { sitting.select(position % held) }
       sitting.place_selected(slot)
     }
   }
@@ -519,7 +521,7 @@ fn check_taking_back(before: Sitting, latest: Placing?) {
   traders[player].coins -= paid
   expect game.baskets == baskets and game.orders == orders and game.traders == traders
   expect (game.clock, game.lot, game.rate, game.board) == (was.clock, was.lot, was.rate, was.board)
-  expect after.phase == before.phase and game.store(player)[after.selected] == id
+  expect after.phase == before.phase and after.selected == id
 }
 
 test "whatever the player does, taking back goes as the plain model says" (
@@ -536,8 +538,9 @@ test "whatever the player does, taking back goes as the plain model says" (
       (was, game) = (before.game, sitting.game)
       match action {
         :place(position, with_slot) if game != was => {
+          store = was.store(player)
           latest = Placing {
-            id: was.store(player)[position],
+            id: store[position % store.size],
             slot: with_slot,
             order: was.traders[player].hand[with_slot],
             paid: game.traders[player].coins - was.traders[player].coins,

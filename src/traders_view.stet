@@ -99,7 +99,8 @@ fn orders_panel(game: Game) {
 }
 
 fn store_panel(edit sitting: Sitting, takes_focus: Bool, offers_take_back: Bool) {
-  held = sitting.game.store(player).map(id => sitting.game.fruit(id))
+  store = sitting.game.store(player)
+  held = store.map(id => sitting.game.fruit(id))
   moves = plan_for_store(sitting.game, player).moves
   title = "Your baskets ({held.size})" + if offers_take_back { " · u take back" } else { "" }
   ui.panel(title, width: :fill, () => {
@@ -113,12 +114,13 @@ fn store_panel(edit sitting: Sitting, takes_focus: Bool, offers_take_back: Bool)
       return ui.label(" {hint}", style: faint)
     }
 
-    selected = ui.list("store", held.size, sitting.selected, takes_focus, position => {
+    marked = store.find_where(id => sitting.selected == id) else panic("no basket is selected")
+    chosen = ui.list("store", held.size, marked, takes_focus, position => {
       move = moves.first_where(planned => planned.basket == position)
-      basket_row(held[position], move, is_selected: position == sitting.selected)
+      basket_row(held[position], move, is_selected: position == marked)
     })
 
-    sitting.select(selected)
+    sitting.select(chosen)
   })
 }
 

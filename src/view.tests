@@ -321,7 +321,8 @@ test "any keys and clicks leave a basket selected, if there is one" (seed: u32, 
     events = session.active_events()
     session.send_event(events[choice % events.size])
     _ = render(edit session, edit app)
-    expect app.sitting.selected < max(app.sitting.game.store(player).size, 1)
+    store = app.sitting.game.store(player)
+    expect if app.sitting.selected is some(id) { store.has(id) } else { store.is_empty() }
   }
 }
 
@@ -520,7 +521,7 @@ test "the player sees their own orders with the pay, and their baskets with the 
         none => "spare"
       }
 
-      marker = if position == sitting.selected { "▸" } else { "" }
+      marker = if sitting.selected == game.store(player)[position] { "▸" } else { "" }
       rows.push("{marker}{fruit_text(basket, game.clock)} {steps_left} left {advice}")
     }
 

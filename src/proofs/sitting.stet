@@ -33,8 +33,7 @@ pub fn taking_back_undoes_placing(sitting: Sitting, slot: Slot) -> Bool {
   order = sitting.game.hand(player)[slot]
   if tried.game == sitting.game or order.filled + 1 == order.card.baskets { return true }
 
-  spec id = sitting.game.store(player)[sitting.selected]
-  prove tried.last_placed == id and tried.game.may_take_back(player, id)
+  prove tried.last_placed == sitting.selected and tried.can_take_back()
   tried.take_back()
   prove tried.game.baskets == sitting.game.baskets
   prove tried.game.orders == sitting.game.orders
