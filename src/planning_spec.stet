@@ -105,6 +105,13 @@ pub spec fn held_by(game: Game, seat: Seat) -> [Basket] {
   )
 }
 
+// Whether the basket with this id is one of those.
+pub spec fn holds(game: Game, seat: Seat, id: Size) -> Bool {
+  game.baskets.get(id) is some(basket)
+    and basket.place == :in_store(seat)
+    and game.clock - basket.picked_at < 14
+}
+
 pub spec fn hand_of(game: Game, seat: Seat) -> [Order] {
   hand = game.traders[seat].hand
   [game.orders[hand[0]], game.orders[hand[1]], game.orders[hand[2]]]
@@ -195,6 +202,7 @@ pub spec fn leaves_alone(before: Game, after: Game, seat: Seat) -> Bool {
     and after.traders[seat] == before.traders[seat]
     and hand_of(after, seat) == hand_of(before, seat)
     and held_by(after, seat) == held_by(before, seat)
+    and every id: Size { holds(after, seat, id) == holds(before, seat, id) }
 }
 
 // Whether the auction and all the other traders are just as they were.

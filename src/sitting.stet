@@ -5,7 +5,7 @@ import ./cards { Fruit, stage_at }
 import ./game { BoardSlot, Game, Outcome, Seat, Slot, is_taken_back, keeps_placings, swap_cost }
 import ./planning { has_nothing_due, place_due_baskets }
 import ./planning_spec {
-  hand_of, holds_wanted_basket, leaves_alone, only_changes, worth_on_delivery,
+  hand_of, holds, holds_wanted_basket, leaves_alone, only_changes, worth_on_delivery,
 }
 import ./rivals { Rival }
 
@@ -51,6 +51,27 @@ pub type Sitting {
   claim every method except [go_on, place_selected, place_all, take_back] {
     @last_placed == (old self).last_placed
   }
+  // While the player holds any baskets, one of them is selected.
+  claim is_selection(@game, @selected)
+  // It stays selected until it rots, or they choose, place, swap, take back or end the game.
+  claim every method except [select, place_selected, place_all, swap, take_back] {
+    if (old self).selected is some(id) {
+      @selected == id or @game.age(id) >= 14 or @phase is :finished
+    }
+  }
+  // Nor does it change with a move that's refused, or that places nothing.
+  claim every method except [select] {
+    if @game == (old self).game { @selected == (old self).selected }
+  }
+
+// Whether `selected` is one of the player's baskets, or is none because they have none.
+spec fn is_selection(game: Game, selected: Size?) -> Bool {
+  if selected is some(id) {
+    holds(game, player, id)
+  } else {
+    every id: Size { not holds(game, player, id) }
+  }
+}
 
 pub fn Sitting.new(game: Game) -> Sitting {
   proved require game.lot == 0
@@ -136,6 +157,7 @@ fn Sitting.call(edit self, player_bids: Bool) {
   }
 
   earnings = place_for_rivals(edit @game)
+  @selected = first_useful_basket(@game)
   if outcome is :price_fell {
     @news = "Everyone passes. The price falls to {@game.price()}, and the fruit ripens."
   } else {
@@ -147,7 +169,6 @@ fn Sitting.call(edit self, player_bids: Bool) {
   rotted = before.store(player).count(id => stage_at(@game.age(id)) == :rotten)
   if rotted > 0 { @add_news("{rotted} of your baskets rotted.") }
   for (rival, earned) in earnings { @add_news("{rival.title} earns {earned}.") }
-  @select_useful_basket()
 }
 
 // Places the baskets that are due for each rival, and returns those who earned something by it.
@@ -157,10 +178,7 @@ fn place_for_rivals(edit game: Game) -> List<(Rival, Int)> {
     if game.is_over() and seat != player { not holds_wanted_basket(game, seat) }
   }
 
-  claim game.clock == (old game).clock and game.lot == (old game).lot
-  claim game.boat == (old game).boat
-  claim game.traders[player] == (old game).traders[player]
-  claim hand_of(game, player) == hand_of(old game, player)
+  claim leaves_alone(old game, game, player) and game.boat == (old game).boat
   claim keeps_placings((old game).baskets, game.baskets)
 
   var earnings = List<(Rival, Int)>()
@@ -266,16 +284,18 @@ pub fn Sitting.select(edit self, position: Size) {
   @selected = @game.store(player)[position]
 }
 
-// Selects the first basket that an order would take now, or else the first of all.
-fn Sitting.select_useful_basket(edit self) {
-  hand = @game.hand(player)
-  store = @game.store(player)
+// The player's first basket that an order would take now, or else their first of all.
+fn first_useful_basket(game: Game) -> Size? {
+  claim is_selection(game, result)
+
+  hand = game.hand(player)
+  store = game.store(player)
   position = store.find_where(id => {
-    fruit = @game.fruit(id)
+    fruit = game.fruit(id)
     hand.any(order => order.card.accepts(fruit.variety, fruit.age))
   }) else 0
 
-  @selected = store.get(position)
+  store.get(position)
 }
 
 pub fn Sitting.place_selected(edit self, slot: Slot) {
@@ -290,6 +310,8 @@ pub fn Sitting.place_selected(edit self, slot: Slot) {
     @game == was.game and @last_placed == was.last_placed
   }
 
+  // No other basket is ever placed.
+  claim every id, basket in was.game.baskets { was.selected == id or @game.baskets[id] == basket }
   claim only_changes(was.game, @game, player) and @phase == was.phase
 
   if @phase is :finished { return }
@@ -312,9 +334,9 @@ pub fn Sitting.place_selected(edit self, slot: Slot) {
   }
 
   @last_placed = id
+  @selected = first_useful_basket(@game)
   @news = "The {customer} pays you {earned}."
   if order.filled + 1 == card.baskets { @add_news("That order is complete, and you draw another.") }
-  @select_useful_basket()
 }
 
 // Places the player's baskets as a computer trader would.
@@ -336,7 +358,7 @@ pub fn Sitting.place_all(edit self) {
     "You place {placed.with_noun("basket", "baskets")} and earn {earned}."
   }
 
-  @select_useful_basket()
+  @selected = first_useful_basket(@game)
 }
 
 pub fn Sitting.can_take_back(self) -> Bool {
@@ -404,6 +426,6 @@ pub fn Sitting.swap(edit self, at: BoardSlot, slot: Slot) -> Bool {
   }
 
   @news = "You pay {swap_cost} coin and swap order {slot + 1}."
-  @select_useful_basket()
+  @selected = first_useful_basket(@game)
   true
 }

@@ -1,7 +1,7 @@
 // A Session runs the view with no terminal.
 import ./cards { OrderCard, stage_at }
 import ./fixtures { dodo, game_of, green_pair, ngowe, recorded_game, ripe_dodo }
-import ./game { Basket, Order, Place, Seat, seats }
+import ./game { Basket, Order, Place, Seat, Slot, seats }
 import ./planning { lot_worth, plan_for_store, swap_gains }
 
 fn app_with(game: Game) -> App { App { deal_number: 7, sitting: Sitting.new(game) } }
@@ -960,4 +960,88 @@ test "in deal 0, an a that places nothing leaves the same basket selected" {
   expect before.filter(row => row.contains("Dodo"))[1].starts_with("▸")
   screen = screen_after(new_game(0), "{chosen}a")
   expect screen.contains("\nNo basket is best placed now.\n") and baskets_shown(screen) == before
+}
+
+type Move =
+  | bid
+  | pass
+  | go_on
+  | choose(u8)
+  | place(Slot)
+  | place_all
+  | swap(Slot)
+  | take_back
+  | look_around
+
+fn keys_for(move: Move, game: Game) -> Text {
+  match move {
+    :bid => "b"
+    :pass => " "
+    :go_on => "\r"
+    :choose(row) => choose(1 + row % max(game.store(player).size, 1))
+    :place(slot) => "{slot + 1}"
+    :place_all => "a"
+    // A refusal leaves the board open.
+    :swap(slot) => "s{slot + 1}{escape}"
+    :take_back => "u"
+    :look_around => "s{down}s?{down}\rq{down}n"
+  }
+}
+
+// The row of the player's first basket that an order would take now, or else the top row.
+fn first_useful_row(game: Game) -> Size {
+  unrotted(game, player).find_where(basket => {
+    age = game.clock - basket.picked_at
+    game.hand(player).any(order => order.card.accepts(basket.variety, age))
+  }) else 0
+}
+
+// A plain model of which basket is marked after a move, if `marked` was before it.
+fn model_marker(marked: Size?, move: Move, was: Game, game: Game) -> Size? {
+  store = game.store(player)
+  first_useful = try store.get(first_useful_row(game))
+  match move {
+    :choose(row) => store[row % store.size]
+    :place(_) | :place_all | :swap(_) if game != was => first_useful
+    :take_back if game != was => store.filter(id => not was.store(player).has(id))[0]
+    else => if marked is some(id) and game.age(id) < 14 { id } else { first_useful }
+  }
+}
+
+test "whatever the player does, the marker is in view, and where the plain model says" (
+  seed: u32,
+  turns: [(u8, Move, Move); 8],
+) {
+  var app = new_game(seed), session = ui.Session.new((80, 24)), marked: Size? = none
+  for (row, first, second) in turns {
+    for move in [Move.pass, :choose(row), :pass, first, :pass, :bid, second, :go_on] {
+      was = app.sitting.game
+      session.send_keys(keys_for(move, was))
+      screen = render(edit session, edit app)
+      game = app.sitting.game
+      if move is :place(_) {
+        expect was.store(player).all(id => marked == id or game.store(player).has(id))
+      }
+
+      marked = model_marker(marked, move, was, game)
+      expect app.sitting.selected == marked
+      if marked is some(id) {
+        shown = area(screen, 16, 4, 42, 37).filter(text => text.starts_with("▸"))
+        expect shown.size == 1
+          and shown[0].starts_with("▸{fruit_text(game.baskets[id], game.clock)}")
+      }
+    }
+  }
+}
+
+test "in a list that scrolls, the marker stays in view as baskets above it rot" {
+  lot = [dodo(4), ngowe(0), dodo(1), ngowe(2)]
+  app = app_with(game_of(lot, [OrderCard { ..ripe_dodo, variety: :boribo }]))
+  (nth, fruit) = each((2, "Ngowe soft 4"), (3, "Dodo soft 3"), (4, "Ngowe soft 2"))
+  keys = "   b\r    b\r{choose(nth + each(0, 4))}"
+  expect screen_after(app, keys).contains("Your baskets (8)")
+
+  screen = screen_after(app, "{keys} ")
+  expect screen.contains("Your baskets (6)")
+  expect baskets_shown(screen).size == 4 and baskets_shown(screen).has("▸{fruit}")
 }
