@@ -24,6 +24,10 @@
 13. Placing a basket and taking it straight back leaves the game just as it was.
 14. Taking back changes only that basket, its order and the player's coins.
 15. Nobody is ever in debt.
+16. The selected basket stays selected until the player chooses another, places a basket, swaps or
+    takes one back, or it rots.
+17. While the player holds any baskets, one of them is selected, and 1, 2 or 3 never places any but
+    the marked one.
 
 ## Other rules
 - One person plays, against three computer traders.
@@ -56,6 +60,13 @@
   with a bid, a pass or a swap.
 - In a window that's too small, the game waits and takes only q.
 
+## The selected basket
+- A bid or a pass leaves the same basket selected, whatever becomes of the lot. So does an a that
+  places nothing, and a placing, a swap or a taking back that's refused.
+- If baskets above it rot, the marker moves up with its basket, and stays in view.
+- The marker goes to the first basket that an order would take now, or else to the first of all,
+  after a placing or a swap, when the selected basket rots, and when a lot comes to an empty store.
+
 ## Swapping
 - The board's three cards are the next of the deck after the hands. The Enter that opens a later
   boat's first lot discards them and draws three more. A completed order is replaced from the deck.
@@ -67,8 +78,7 @@
   paid.
 - Swapping takes no time, isn't a bid or a pass, and doesn't change the queue. The player can swap
   at any price or in any pause, until the last lot has gone.
-- The player's swap places nothing. As after placing, the first basket that an order would take is
-  then selected.
+- The player's swap places nothing.
 - A second swap, or one without a coin, is refused with the reason. If both apply, the reason is
   that the swap has been used.
 - A swap's gain is how much it would raise this sum, less the coin: the most that the trader's

@@ -157,7 +157,7 @@ fn Sitting.call(edit self, player_bids: Bool) {
   }
 
   earnings = place_for_rivals(edit @game)
-  @selected = first_useful_basket(@game)
+  @selected = kept_selection(@game, @selected)
   if outcome is :price_fell {
     @news = "Everyone passes. The price falls to {@game.price()}, and the fruit ripens."
   } else {
@@ -232,6 +232,7 @@ pub fn Sitting.go_on(edit self) {
   }
 
   (placed, earned) = place_for_player(edit @game)
+  @selected = kept_selection(@game, @selected)
   @phase = :finished
   @news = match placed {
     0 => ""
@@ -298,6 +299,11 @@ fn first_useful_basket(game: Game) -> Size? {
   store.get(position)
 }
 
+// The same basket if the player still holds it, or else their first useful one.
+fn kept_selection(game: Game, selected: Size?) -> Size? {
+  if selected is some(id) and game.store(player).has(id) { id } else { first_useful_basket(game) }
+}
+
 pub fn Sitting.place_selected(edit self, slot: Slot) {
   spec was = old self
 
@@ -351,13 +357,13 @@ pub fn Sitting.place_all(edit self) {
 
   if @phase is :finished { return }
   (placed, earned) = place_for_player(edit @game)
-  if placed > 0 { @last_placed = none }
-  @news = if placed == 0 {
-    "No basket is best placed now."
-  } else {
-    "You place {placed.with_noun("basket", "baskets")} and earn {earned}."
+  if placed == 0 {
+    @news = "No basket is best placed now."
+    return
   }
 
+  @last_placed = none
+  @news = "You place {placed.with_noun("basket", "baskets")} and earn {earned}."
   @selected = first_useful_basket(@game)
 }
 

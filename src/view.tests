@@ -880,6 +880,7 @@ test "a long list scrolls to the basket that's taken back, and the arrows go on 
 test "at every turn of a game, taking back is offered just when u would work" {
   var app = new_game(u32(each(0..3))), session = ui.Session.new((80, 24)), offers = 0
   while app.sitting.phase is not :finished {
+    session.send_keys(choose(1 + first_useful_row(app.sitting.game)))
     for key in ["1", "2", "3", if app.sitting.game.rate <= 5 { "b" } else { "" }, " ", "\r"] {
       session.send_keys(key)
       screen = render(edit session, edit app)
