@@ -1046,3 +1046,18 @@ test "in a list that scrolls, the marker stays in view as baskets above it rot" 
   expect screen.contains("Your baskets (6)")
   expect baskets_shown(screen).size == 4 and baskets_shown(screen).has("▸{fruit}")
 }
+
+// The words of a page of the rules, on one line.
+fn prose(screen: Str) -> Text { area(screen, 6, 17, 0, 80).join(" ") }
+
+test "in deal 58, u is refused once the pay has been spent, and the rules say so" {
+  keys = "b\r2  bu"
+  refused = screen_after(new_game(58), keys)
+  expect refused.contains("You buy the lot for 15 coins.")
+  expect refused.contains("\nYou can't repay 8 with only 2.\n")
+  expect refused.contains("You have 2 coins") and refused.contains("Your baskets (5)")
+
+  rules = prose(screen_after(new_game(58), "{keys}?{next_page}"))
+  expect rules.starts_with("Once for each boat") and rules.ends_with("would be rotten.")
+  expect rules.contains("You must still have the coins to repay") and not rules.contains("…")
+}
