@@ -1,7 +1,7 @@
 // A Session runs the view with no terminal.
 import ./cards { OrderCard, stage_at }
 import ./fixtures { dodo, game_of, green_pair, ngowe, recorded_game, ripe_dodo }
-import ./game { Basket, Order, Place, Seat, Slot, seats }
+import ./game { Basket, Order, Place, Seat, Slot, SwapRefusal, TakingBackRefusal, seats }
 import ./planning { lot_worth, plan_for_store, swap_gains }
 
 fn app_with(game: Game) -> App { App { deal_number: 7, sitting: Sitting.new(game) } }
@@ -1060,4 +1060,23 @@ test "in deal 58, u is refused once the pay has been spent, and the rules say so
   rules = prose(screen_after(new_game(58), "{keys}?{next_page}"))
   expect rules.starts_with("Once for each boat") and rules.ends_with("would be rotten.")
   expect rules.contains("You must still have the coins to repay") and not rules.contains("…")
+}
+
+// A new reason doesn't compile until it has its words here, or pass until the rules have them too.
+test "the rules give every reason that taking back or swapping is refused" (
+  taking_back: TakingBackRefusal,
+  swapping: SwapRefusal,
+) {
+  rules = prose(screen_after(App.new(0), next_page))
+  expect rules.contains(match taking_back {
+    :not_in_hand => "the order leaves your hand"
+    :rotten => "the basket would be rotten"
+    :cannot_repay(_) => "You must still have the coins to repay"
+  })
+
+  expect rules.contains(match swapping {
+    :auction_over => "until the last lot has gone"
+    :already_swapped => "Once for each boat"
+    :no_coin => "pay 1 coin to swap"
+  })
 }
