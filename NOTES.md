@@ -1,10 +1,5 @@
 # Notes
 
-## Open question
-- What should u do if the player has since spent the basket's pay on a bid or a swap? The ticket
-  says that those stand and don't end the chance, but repaying would then put the player in debt,
-  which nobody may be. For now u is refused, as in "You can't repay 8 with only 1."
-
 ## Rules that must always hold
 1. Nobody can bid more coins than they hold, and a buyer pays just the price that was called.
 2. Every basket ages by the same clock, whether it's for sale, waiting or in a trader's store.
@@ -109,4 +104,4 @@
 - While the board is open, and on the rules and the results, u does nothing.
 - The title of the player's baskets shows "u take back" just while u would work. So it doesn't while
   the board is open, or while q is asking.
-- The second page of the rules explains it.
+- The second page of the rules explains it, with each of those reasons.

@@ -53,12 +53,10 @@ fn swapping_rules() {
   ui.text(
     "Once for each boat, you may pay {coins(swap_cost)} to swap an order for one of the three "
       + "cards on the board. Press s, choose a card with ↑ ↓, and give up order 1, 2 or 3. If it "
-      + "was partly filled, you keep the pay but never get the bonus."
-  )
-  ui.text(
-    "You can swap at any price or in any pause, until the last lot has gone. It takes no time and "
-      + "places no basket. Each boat's first lot opens with a new board, and an unused swap is "
-      + "lost. Your rivals may swap as a lot opens."
+      + "was partly filled, you keep the pay but never get the bonus. You can swap at any price "
+      + "or in any pause, until the last lot has gone. It takes no time and places no basket. "
+      + "Each boat's first lot opens with a new board, and an unused swap is lost. Your rivals may "
+      + "swap as a lot opens."
   )
   ui.text(
     "A swap's gain is how much it raises this sum, less the coin: the most your orders would pay "
@@ -69,9 +67,9 @@ fn swapping_rules() {
 
 fn taking_back_rules() {
   ui.text(
-    "Press u to take back the last basket you placed with 1, 2 or 3, and repay what it paid. It's "
-      + "too late once you go on with Enter, the a key places a basket, the order leaves your hand "
-      + "or the basket would be rotten."
+    "Press u to take back the last basket you placed with 1, 2 or 3, and repay what it paid. "
+      + "You must still have the coins to repay it. It's too late once you go on with Enter, the a "
+      + "key places a basket, the order leaves your hand or the basket would be rotten."
   )
 }
 
