@@ -38,6 +38,8 @@
   the player ends the game. Quitting places nothing.
 - The Enter that ends the game doesn't ask, and no fruit ripens. If it placed any baskets, a line
   under the verdict says how many, and what they earned.
+- The a key, the last Enter and the computer traders plan again after each basket, so a newly drawn
+  order counts at once.
 - Rotten baskets leave a store by themselves. A store holds any number of baskets. After the last
   lot, an empty one says "No baskets left."
 - An order's bonus is 3 coins for each basket after its first. Orders don't expire, and the deck is
@@ -84,6 +86,7 @@
   swap makes the swap of greatest gain, if that's 7 or more, and at once places whatever is due.
   Ties go to the lowest board number, then the lowest order number. They bid by the orders in hand
   alone.
+- A computer trader may swap away an order that they've bought fruit for.
 - s shows the board in place of the rivals' orders, with card 1 chosen each time. It shows the gains
   even when the player can't swap. A swap, Escape or s closes it, and a refusal doesn't.
 - While the board is open, b, Space, Enter and a do nothing, and ↑ ↓ choose a card and not a basket.
