@@ -32,6 +32,7 @@ It needs a window of at least 80 by 24.
   their store ripens all the fruit one more step. A lot that nobody takes even free is thrown out.
 - An order pays for each basket, and a bonus for its last. Then you draw another. Some orders ask
   for one variety: Ngowe, Boribo or Dodo. You can keep a basket until it's right for an order.
+- The basket that you choose stays selected while you bid or pass, unless it rots.
 - You can take back the last basket that you placed with 1, 2 or 3, and repay what it paid. The
   chance lasts until Enter opens the next lot or ends the game, or the a key places a basket. It's
   refused if the order has been completed or swapped, the basket would be rotten, or you can't repay.
@@ -91,6 +92,12 @@ The orders:
 - The final coins and winners are the same whether or not you press a just before the end. That
   doesn't go for placing the "now!" baskets by hand, which can draw new orders in another sequence.
 
+The selected basket:
+- While you hold any baskets, one of them is selected, and placing by hand moves no other.
+- It stays selected until it rots, or you choose another, place a basket, swap, take one back or end
+  the game. A move that's refused leaves it selected, and so does an a that places nothing.
+  Which basket is selected next, after a placing, a swap or rotting, is only tested.
+
 Swapping:
 - Nobody swaps twice for one boat, or into debt. A swap is refused just when the trader has used this
   boat's, has no coin, or the last lot has gone, and then the game is unchanged. The pause after a
@@ -144,6 +151,9 @@ src/planning_spec.stet defines "the most" and "worth" for the proofs.
 - The screen, the news and the keys. Each panel and the results are compared with the game behind
   them, at every turn of several whole games. That includes the queue that's shown, the
   board and its gains, the gain beside the s key, "u take back", and the line about your last baskets.
+- That the marker is on the selected basket and in view, and where it goes when it moves. Games of
+  random keys are compared with a plain model.
+- That the rules on screen give every reason that a swap or a taking back is refused.
 - That u does nothing on the board, the rules or the question on quitting.
 - That until the last Enter, only the keys a, 1, 2 and 3 place your baskets, and quitting doesn't.
 
