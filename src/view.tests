@@ -1,4 +1,4 @@
-// A Session runs the view with no terminal.
+import extra/tui
 import ./cards { OrderCard, stage_at }
 import ./fixtures { dodo, game_of, green_pair, ngowe, recorded_game, ripe_dodo }
 import ./game { Basket, Order, Place, Seat, Slot, SwapRefusal, TakingBackRefusal, seats }
@@ -10,15 +10,37 @@ fn recorded_app(deal_number: u32) -> App {
   App { deal_number, sitting: Sitting.new(recorded_game(deal_number)) }
 }
 
-fn render(edit session: ui.Session, edit app: App) -> Text {
-  session.render((edit provider) => with ui.View = edit provider { show(edit app) }).text()
+// The app in a window of its own, with no terminal. Each method returns the text that it then
+// shows.
+data Window { app: App, session: ui.Session }
+
+fn Window.new(take app: App, size: (Int, Int) = (80, 24)) -> Window {
+  Window { app, session: ui.Session.new(size) }
 }
 
-// Returns the text on the screen after these keys are typed, with each run of spaces as one.
+fn Window.draw(edit self) -> Text {
+  @session.render((edit provider) => with ui.View = edit provider { show(edit @app) }).text()
+}
+
+fn Window.press(edit self, keys: Str) -> Text {
+  @session.send_keys(keys)
+  @draw()
+}
+
+fn Window.send(edit self, event: tui.Event) -> Text {
+  @session.send_event(event)
+  @draw()
+}
+
+// The same text, with each run of spaces as one.
+fn squeezed(text: Str) -> Text {
+  text.lines().map(row => row.words().list().join(" ")).join("\n")
+}
+
+// The squeezed screen, after these keys are typed.
 fn screen_after(take app: App, keys: Str) -> Text {
-  var session = ui.Session.new((80, 24))
-  session.send_keys(keys)
-  render(edit session, edit app).lines().map(row => row.words().list().join(" ")).join("\n")
+  var window = Window(app)
+  squeezed(window.press(keys))
 }
 
 test "the lot is shown as it would arrive at each price" {
@@ -284,45 +306,48 @@ test "quitting a game that has begun needs a y" {
     ("s1q", false),
     ("s1qy", true),
   )
-  var app = idle_game(), session = ui.Session.new((80, 24))
-  session.send_keys(keys)
-  _ = render(edit session, edit app)
-  expect session.has_quit() == quits
+  var window = Window(idle_game())
+  _ = window.press(keys)
+  expect window.session.has_quit() == quits
 }
 
 test "a window of any size can be drawn, and one that's too small takes no bids" (
   columns: u8,
   rows: u8,
 ) {
-  var app = idle_game(), session = ui.Session.new((Int(columns), Int(rows)))
-  session.send_keys("b")
-  _ = render(edit session, edit app)
-  expect (app.sitting.game.clock == 1) == (columns >= 80 and rows >= 24)
+  var window = Window(idle_game(), (Int(columns), Int(rows)))
+  _ = window.press("b")
+  expect (window.app.sitting.game.clock == 1) == (columns >= 80 and rows >= 24)
 }
 
 test "nothing is cut off in a whole game" {
-  var app = new_game(u32(each(0..6))), session = ui.Session.new((80, 24))
-  while app.sitting.phase is not :finished {
-    game = app.sitting.game
+  var window = Window(new_game(u32(each(0..6))))
+  while window.app.sitting.phase is not :finished {
+    game = window.app.sitting.game
     is_bargain = not game.is_over() and game.rate <= 5 and game.can_afford(player)
-    turn = if app.sitting.phase is not :bidding { "\r" } else if is_bargain { "b" } else { " " }
+    turn = if window.app.sitting.phase is not :bidding {
+      "\r"
+    } else if is_bargain {
+      "b"
+    } else {
+      " "
+    }
+
     for key in ["a", turn] {
-      session.send_keys(key)
-      screen = render(edit session, edit app)
+      screen = window.press(key)
       expect screen.contains("q quit") and not screen.contains("…")
     }
   }
 }
 
 test "any keys and clicks leave a basket selected, if there is one" (seed: u32, choices: List<u8>) {
-  var app = new_game(seed), session = ui.Session.new((80, 24))
-  _ = render(edit session, edit app)
+  var window = Window(new_game(seed))
+  _ = window.draw()
   for choice in choices.first_items(60) {
-    events = session.active_events()
-    session.send_event(events[choice % events.size])
-    _ = render(edit session, edit app)
-    store = app.sitting.game.store(player)
-    expect if app.sitting.selected is some(id) { store.has(id) } else { store.is_empty() }
+    events = window.session.active_events()
+    _ = window.send(events[choice % events.size])
+    store = window.app.sitting.game.store(player)
+    expect if window.app.sitting.selected is some(id) { store.has(id) } else { store.is_empty() }
   }
 }
 
@@ -333,16 +358,15 @@ test "until the last Enter, other keys than a, 1, 2 and 3 place nothing, and nor
   seed: u32,
   detours: [u8; 18],
 ) {
-  var app = new_game(seed), session = ui.Session.new((80, 24))
-  first_hand = app.sitting.game.hand(player)
+  var window = Window(new_game(seed))
+  first_hand = window.app.sitting.game.hand(player)
   for lot, detour in detours {
-    session.send_keys("b ".repeat(8) + idle_keys[detour % idle_keys.size])
-    session.send_keys(if lot < 17 { "\r" } else { "qy" })
-    _ = render(edit session, edit app)
-    expect app.sitting.game.hand(player) == first_hand
+    keys = "b ".repeat(8) + idle_keys[detour % idle_keys.size]
+    _ = window.press(keys + if lot < 17 { "\r" } else { "qy" })
+    expect window.app.sitting.game.hand(player) == first_hand
   }
 
-  expect app.sitting.game.is_over() and session.has_quit()
+  expect window.app.sitting.game.is_over() and window.session.has_quit()
 }
 
 test "a long list of baskets scrolls, and the last can be placed" {
@@ -360,17 +384,17 @@ const names = ["You", "Amina", "Baraka", "Zawadi"]
 // Calls `check` with each screen of a game. The player bids late, and places only at some prices,
 // so that their store holds fruit of many ages.
 fn play_through(deal_number: u32, check: fn(Sitting, Str)) {
-  var app = new_game(deal_number), session = ui.Session.new((80, 24))
+  var window = Window(new_game(deal_number)), keys = ""
   loop {
-    screen = render(edit session, edit app)
-    check(app.sitting, screen)
-    game = app.sitting.game
-    session.send_keys(match app.sitting.phase {
+    screen = window.press(keys)
+    check(window.app.sitting, screen)
+    game = window.app.sitting.game
+    keys = match window.app.sitting.phase {
       :bidding if game.rate <= 3 + game.lot % 3 and game.can_afford(player) => "b"
       :bidding => if game.clock % 3 == 0 { "a " } else { " " }
       :after_lot(_) => "\r"
       :finished => return
-    })
+    }
   }
 }
 
@@ -554,27 +578,24 @@ test "every screen of a game offers the rules, which take no other key and lead 
   way_back = each("\r", "\x1b", "?")
   rules = area(screen_after(App.new(0), ""), 1, 22, 0, 80)
   play_through(0, (sitting, screen) => {
-    var app = App { deal_number: 0, sitting }, session = ui.Session.new((80, 24))
-    session.send_keys("?b a123nsu")
-    shown = render(edit session, edit app)
+    var window = Window(App { deal_number: 0, sitting })
+    shown = window.press("?b a123nsu")
     expect area(shown, 1, 22, 0, 80) == rules
 
     action = if sitting.phase is :finished { "back" } else { "play" }
     expect area(shown, 23, 1, 0, 80) == ["→ swapping and taking back enter {action} q quit"]
-    session.send_keys(way_back)
-    expect render(edit session, edit app) == screen and screen.contains("? rules")
+    expect window.press(way_back) == screen and screen.contains("? rules")
   })
 }
 
 test "the table speaks of buying just while there's a lot left to buy" {
   // The player never buys, or buys the first lot and then places it or lets it rot.
   first_lot = each("", "ba", "b")
-  var app = app_with(game_of([dodo(7)], [ripe_dodo] + List.filled(11, green_pair)))
-  var session = ui.Session.new((80, 24)), keys = first_lot
-  while not app.sitting.game.is_over() {
-    session.send_keys(keys)
-    screen = render(edit session, edit app)
-    game = app.sitting.game
+  var window = Window(app_with(game_of([dodo(7)], [ripe_dodo] + List.filled(11, green_pair))))
+  var keys = first_lot
+  while not window.app.sitting.game.is_over() {
+    screen = window.press(keys)
+    game = window.app.sitting.game
     if game.store(player).is_empty() {
       hint = if game.lot < 18 { "Buy a lot to fill your orders." } else { "No baskets left." }
       expect area(screen, 16, 4, 42, 37) == [hint]
@@ -587,7 +608,7 @@ test "the table speaks of buying just while there's a lot left to buy" {
       expect game.store(player).is_empty()
     }
 
-    keys = if app.sitting.phase is :bidding { " " } else { "\r" }
+    keys = if window.app.sitting.phase is :bidding { " " } else { "\r" }
   }
 }
 
@@ -597,10 +618,9 @@ fn middle_rows(screen: Str) -> List<Text> {
 }
 
 fn game_after(deal_number: u32, keys: Str) -> Game {
-  var app = new_game(deal_number), session = ui.Session.new((80, 24))
-  session.send_keys(keys)
-  _ = render(edit session, edit app)
-  app.sitting.game
+  var window = Window(new_game(deal_number))
+  _ = window.press(keys)
+  window.app.sitting.game
 }
 
 test "in deal 7, a swap at the first price makes the lot worth having, and is the boat's only one" {
@@ -717,9 +737,8 @@ test "the board is shown in place of the rivals, and the keys list the best gain
     is_worthwhile = best > 0 and game.traders[player].coins > 0
     expect screen.contains(if is_worthwhile { " s swap +{best}  ?" } else { " s swap  ?" })
 
-    var app = App { deal_number: 0, sitting }, session = ui.Session.new((80, 24))
-    session.send_keys("s")
-    shown = render(edit session, edit app)
+    var window = Window(App { deal_number: 0, sitting })
+    shown = window.press("s")
     expect not shown.contains("…")
     expect area(shown, 0, 10, 0, 80) == area(screen, 0, 10, 0, 80)
     expect area(shown, 15, 8, 0, 80) == area(screen, 15, 8, 0, 80)
@@ -878,16 +897,21 @@ test "a long list scrolls to the basket that's taken back, and the arrows go on 
 }
 
 test "at every turn of a game, taking back is offered just when u would work" {
-  var app = new_game(u32(each(0..3))), session = ui.Session.new((80, 24)), offers = 0
-  while app.sitting.phase is not :finished {
-    session.send_keys(choose(1 + first_useful_row(app.sitting.game)))
-    for key in ["1", "2", "3", if app.sitting.game.rate <= 5 { "b" } else { "" }, " ", "\r"] {
-      session.send_keys(key)
-      screen = render(edit session, edit app)
-      var tried = copy app, other_session = ui.Session.new((80, 24))
-      other_session.send_keys("u")
-      expect not render(edit other_session, edit tried).contains("…")
-      expect screen.contains(offer) == (tried.sitting.game != app.sitting.game)
+  var window = Window(new_game(u32(each(0..3)))), offers = 0
+  while window.app.sitting.phase is not :finished {
+    _ = window.press(choose(1 + first_useful_row(window.app.sitting.game)))
+    for key in [
+      "1",
+      "2",
+      "3",
+      if window.app.sitting.game.rate <= 5 { "b" } else { "" },
+      " ",
+      "\r",
+    ] {
+      screen = window.press(key)
+      var tried = Window(window.app)
+      expect not tried.press("u").contains("…")
+      expect screen.contains(offer) == (tried.app.sitting.game != window.app.sitting.game)
       offers += screen.count(offer)
     }
   }
@@ -1013,19 +1037,18 @@ test "whatever the player does, the marker is in view, and where the plain model
   seed: u32,
   turns: [(u8, Move, Move); 8],
 ) {
-  var app = new_game(seed), session = ui.Session.new((80, 24)), marked: Size? = none
+  var window = Window(new_game(seed)), marked: Size? = none
   for (row, first, second) in turns {
     for move in [Move.pass, :choose(row), :pass, first, :pass, :bid, second, :go_on] {
-      was = app.sitting.game
-      session.send_keys(keys_for(move, was))
-      screen = render(edit session, edit app)
-      game = app.sitting.game
+      was = window.app.sitting.game
+      screen = window.press(keys_for(move, was))
+      game = window.app.sitting.game
       if move is :place(_) {
         expect was.store(player).all(id => marked == id or game.store(player).has(id))
       }
 
       marked = model_marker(marked, move, was, game)
-      expect app.sitting.selected == marked
+      expect window.app.sitting.selected == marked
       if marked is some(id) {
         shown = area(screen, 16, 4, 42, 37).filter(text => text.starts_with("▸"))
         expect shown.size == 1
