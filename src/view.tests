@@ -207,7 +207,7 @@ fn screen_after_last_lot(deal_number: u32, bids: [(Int, Int, Int)], keys: Str) -
 }
 
 // The lines of the results between the picture and the deal number, without their bars.
-fn standings(screen: Str) -> List<Text> { area(screen.replace("█", ""), 6, 11, 0, 80) }
+fn standings(screen: Str) -> List<Text> { results_text.read(screen.replace("█", "")) }
 
 const bids_in_534 = [(2, 3, 16), (5, 3, 12), (6, 3, 15)]
 
@@ -378,7 +378,6 @@ test "a long list of baskets scrolls, and the last can be placed" {
   expect screen_after(app, "{keys}1").contains("The stall pays you 8.")
 }
 
-// The tests below play whole games by the keys, and compare each panel with the game behind it.
 const names = ["You", "Amina", "Baraka", "Zawadi"]
 
 // Calls `check` with each screen of a game. The player bids late, and places only at some prices,
@@ -398,20 +397,47 @@ fn play_through(deal_number: u32, check: fn(Sitting, Str)) {
   }
 }
 
-// The lines that aren't blank in a part of the screen, with each run of spaces as one.
-fn area(screen: Str, top: Size, height: Size, left: Size, width: Size) -> List<Text> {
+// A rectangle on an 80 by 24 screen. One that's narrower than that can't be read once it's
+// squeezed.
+data Area { top: Size, height: Size = 1, left: Size = 0, width: Size = 80 }
+
+// The area's lines that aren't blank, squeezed.
+fn Area.read(self, screen: Str) -> List<Text> {
   var found = List<Text>()
-  for row in screen.lines()[top..top + height] {
+  for row in screen.lines()[@top..@top + @height] {
     var text = ""
     for column, char in row.char_list() {
-      if left <= column < left + width { text.push_char(char) }
+      if @left <= column < @left + @width { text.push_char(char) }
     }
 
-    if not text.is_blank() { found.push(text.words().list().join(" ")) }
+    if not text.is_blank() { found.push(squeezed(text)) }
   }
 
   found
 }
+
+const title_row = Area { top: 0 }
+const key_row = Area { top: 23 }
+const whole_page = Area { top: 1, height: 22 }
+const above_board = Area { top: 0, height: 10 }
+const below_board = Area { top: 15, height: 8 }
+const varieties_on_sale = Area { top: 3, height: 4, left: 1, width: 11 }
+const next_lot = Area { top: 2, height: 7, left: 50, width: 14 }
+const lot_after_next = Area { top: 2, height: 7, left: 65, width: 14 }
+const player_orders = Area { top: 17, height: 3, left: 1, width: 39 }
+const rules_text = Area { top: 6, height: 17 }
+const results_text = Area { top: 6, height: 11 }
+const verdict_row = Area { top: 7 }
+const last_baskets_row = Area { top: 8 }
+
+// The column of the sale that's for the price after this many passes.
+fn sale_column(passes: Size) -> Area { Area { top: 2, height: 7, left: 12 + 7 * passes, width: 7 } }
+
+// Who got a lot that has gone, and then a row for each of its baskets.
+fn hammer_rows(baskets: Size) -> Area { Area { top: 2, height: 1 + baskets, left: 1, width: 47 } }
+
+// The traders' bars on the results, which move down for a line about the last baskets.
+fn purse_rows(news_rows: Size) -> Area { Area { top: 9 + news_rows, height: 7 } }
 
 fn baskets_at(game: Game, place: Place) -> List<Basket> {
   game.baskets.filter(basket => basket.place == place)
@@ -440,7 +466,7 @@ test "the title bar counts the boats and lots, and has the player's coins" {
     lot = min(lots_gone, 17)
     progress = "Boat {lot / 3 + 1} of 6, lot {lot % 3 + 1} of 3"
     purse = sitting.game.traders[player].coins.with_noun("coin", "coins")
-    expect area(screen, 0, 1, 0, 80) == ["MANGOES ON THE QUAY {progress} You have {purse}"]
+    expect title_row.read(screen) == ["MANGOES ON THE QUAY {progress} You have {purse}"]
     if sitting.phase is :after_lot(_) { lots_gone += 1 }
   })
 
@@ -451,10 +477,10 @@ test "each column of the sale has the price, fruit, worth and profit of buying t
   play_through(u32(each(0..3)), (sitting, screen) => if sitting.phase is :bidding {
     game = sitting.game
     on_sale = baskets_at(game, :in_lot(game.lot))
-    expect area(screen, 3, 4, 1, 11) == on_sale.map(basket => "{basket.variety.title}")
+    expect varieties_on_sale.read(screen) == on_sale.map(basket => "{basket.variety.title}")
     expect screen.contains("b bid {game.rate * on_sale.size} ")
     for passes in 0..5 {
-      shown = area(screen, 2, 7, 12 + 7 * passes, 7)
+      shown = sale_column(passes).read(screen)
       if passes > game.rate {
         expect shown.is_empty()
         continue
@@ -488,7 +514,7 @@ test "a lot that has gone is shown as it was delivered, with its buyer and its p
         none => "Nobody wants it, so the crows get it."
       }
 
-      expect area(screen, 2, 1 + gone.size, 1, 47)
+      expect hammer_rows(gone.size).read(screen)
         == [verdict] + gone.map(basket => fruit_text(basket, game.clock))
     }
 
@@ -505,8 +531,8 @@ test "the quay shows the next two lots, or else whether another boat is coming" 
     expect screen.contains("Another boat is coming.") == (waiting == 0 and next < 18)
     expect screen.contains("No more boats today.") == (next == 18)
     if waiting > 0 {
-      expect area(screen, 2, 7, 50, 14) == ["Next"] + lot_text(game, next)
-      expect area(screen, 2, 7, 65, 14)
+      expect next_lot.read(screen) == ["Next"] + lot_text(game, next)
+      expect lot_after_next.read(screen)
         == if waiting > 1 { ["Then"] + lot_text(game, next + 1) } else { [] }
     }
   })
@@ -516,7 +542,7 @@ test "each rival's row has their own coins, baskets and orders, under the queue"
   play_through(u32(each(0..6)), (sitting, screen) => if sitting.phase is not :finished {
     game = sitting.game
     expect screen.contains("for ties: {game.queue().map(seat => names[seat]).join(" > ")} ")
-    expect area(screen, 11, 3, 1, 78) == seats[1..].map(seat => {
+    expect middle_rows(screen) == seats[1..].map(seat => {
       trader = game.traders[seat]
       orders = trader.hand[..].map(id => order_text(game.orders[id])).join(" ")
       "{names[seat]} {trader.coins}c {unrotted(game, seat).size} held {orders}"
@@ -530,8 +556,8 @@ test "the player sees their own orders with the pay, and their baskets with the 
     for slot, id in game.traders[player].hand {
       order = game.orders[id]
       pay = "{order.card.pay}" + if order.card.baskets > 1 { " +{order.card.bonus}" } else { "" }
-      expect area(screen, 17 + slot, 1, 1, 39)
-        == ["{slot + 1} {order.card.customer.title} {order_text(order)} {pay}"]
+      expect player_orders.read(screen)[slot]
+        == "{slot + 1} {order.card.customer.title} {order_text(order)} {pay}"
     }
 
     held = unrotted(game, player)
@@ -551,7 +577,7 @@ test "the player sees their own orders with the pay, and their baskets with the 
 
     // A longer list scrolls, and has a test of its own.
     expect screen.contains("Your baskets ({held.size})")
-    if 1 <= held.size <= 4 { expect area(screen, 16, 4, 42, 37) == rows }
+    if 1 <= held.size <= 4 { expect basket_rows(screen) == rows }
   })
 }
 
@@ -560,14 +586,14 @@ test "the results have each trader's own coins, richest first, and name the rich
     purses = sitting.game.traders[..].map(trader => trader.coins)
     most = purses.max() else panic("there are four traders")
     news_rows = if sitting.news.is_empty() { 0 } else { 1 }
-    expect area(screen, 8, 1, 0, 80) == List.filled(news_rows, sitting.news)
-    expect area(screen, 9 + news_rows, 7, 0, 80)
+    expect last_baskets_row.read(screen) == List.filled(news_rows, sitting.news)
+    expect purse_rows(news_rows).read(screen)
       == seats.sorted_by(seat => -purses[seat]).map(seat => {
         row = "{names[seat]} {"█".repeat(40 * purses[seat] / most)} {purses[seat].with_noun("coin", "coins")}"
         row.words().list().join(" ")
       })
 
-    verdict = area(screen, 7, 1, 0, 80)[0]
+    verdict = verdict_row.read(screen)[0]
     for seat in seats {
       expect verdict.contains(names[seat]) == (purses[seat] == most)
     }
@@ -576,14 +602,14 @@ test "the results have each trader's own coins, richest first, and name the rich
 
 test "every screen of a game offers the rules, which take no other key and lead back to it" {
   way_back = each("\r", "\x1b", "?")
-  rules = area(screen_after(App.new(0), ""), 1, 22, 0, 80)
+  rules = whole_page.read(screen_after(App.new(0), ""))
   play_through(0, (sitting, screen) => {
     var window = Window(App { deal_number: 0, sitting })
     shown = window.press("?b a123nsu")
-    expect area(shown, 1, 22, 0, 80) == rules
+    expect whole_page.read(shown) == rules
 
     action = if sitting.phase is :finished { "back" } else { "play" }
-    expect area(shown, 23, 1, 0, 80) == ["→ swapping and taking back enter {action} q quit"]
+    expect key_row.read(shown) == ["→ swapping and taking back enter {action} q quit"]
     expect window.press(way_back) == screen and screen.contains("? rules")
   })
 }
@@ -598,7 +624,7 @@ test "the table speaks of buying just while there's a lot left to buy" {
     game = window.app.sitting.game
     if game.store(player).is_empty() {
       hint = if game.lot < 18 { "Buy a lot to fill your orders." } else { "No baskets left." }
-      expect area(screen, 16, 4, 42, 37) == [hint]
+      expect basket_rows(screen) == [hint]
     }
 
     if game.lot == 18 {
@@ -612,9 +638,9 @@ test "the table speaks of buying just while there's a lot left to buy" {
   }
 }
 
-// The rows of the board, or else of the rivals' orders.
+// The rows of the board, or else of the rivals' orders, squeezed.
 fn middle_rows(screen: Str) -> List<Text> {
-  screen.lines()[11..14].map(row => "{row.replace("│", "").trim()}")
+  screen.lines()[11..14].map(row => squeezed(row.replace("│", "")))
 }
 
 fn game_after(deal_number: u32, keys: Str) -> Game {
@@ -740,8 +766,8 @@ test "the board is shown in place of the rivals, and the keys list the best gain
     var window = Window(App { deal_number: 0, sitting })
     shown = window.press("s")
     expect not shown.contains("…")
-    expect area(shown, 0, 10, 0, 80) == area(screen, 0, 10, 0, 80)
-    expect area(shown, 15, 8, 0, 80) == area(screen, 15, 8, 0, 80)
+    expect above_board.read(shown) == above_board.read(screen)
+    expect below_board.read(shown) == below_board.read(screen)
     for at, id in game.board {
       order = game.orders[id]
       var row = "{at + 1} {order_text(order)} {order.card.pay} each"
@@ -750,7 +776,7 @@ test "the board is shown in place of the rivals, and the keys list the best gain
         row.add(" for {slot + 1}: {if gain > 0 { "+" } else { "" }}{gain}")
       }
 
-      expect area(shown, 11 + at, 1, 2, 77) == [row]
+      expect middle_rows(shown)[at] == if at == 0 { "▸{row}" } else { row }
     }
   })
 }
@@ -758,9 +784,11 @@ test "the board is shown in place of the rivals, and the keys list the best gain
 const offer = "· u take back"
 const nothing_to_take_back = "\nThere's nothing to take back.\n"
 
-// The rows of the player's baskets.
+// The rows that are in view in the panel of the player's baskets, squeezed. That panel begins where
+// its border meets that of their orders.
 fn basket_rows(screen: Str) -> List<Text> {
-  screen.lines()[16..20].map(row => "{row.cut_text("││").1 else panic("there's no store")}")
+  rows = screen.lines()[16..].filter_map(row => row.cut_text("││").1)
+  rows.map(row => squeezed(row.replace("│", ""))).filter(row => not row.is_empty())
 }
 
 test "in deal 16, the Boribo is taken back, and placed again for good" {
@@ -924,50 +952,47 @@ const home = "\x1b[H"
 // The keys that choose the player's nth basket, counting from 1.
 fn choose(nth: Int) -> Text { home + down.repeat(nth - 1) }
 
-// The player's baskets that are in view, without their advice, as in "▸Ngowe soft 2".
-fn baskets_shown(screen: Str) -> List<Text> {
-  rows = basket_rows(screen).filter(row => row.contains(" left "))
-  rows.map(row => "{row.cut_text(" left ").0.trim()}")
-}
-
 test "in deal 267, the chosen Boribo is still selected after two passes, and the stall gets it" {
   chosen = "b\r{choose(3)}"
   expect screen_after(new_game(267), chosen).contains("▸Boribo green 2 left order 3 in 2")
-  expect baskets_shown(screen_after(new_game(267), "{chosen}  "))[2] == "▸Boribo ripe 4"
+  expect basket_rows(screen_after(new_game(267), "{chosen}  "))[2]
+    .starts_with("▸Boribo ripe 4 left")
 
   placed = screen_after(new_game(267), "{chosen}  3")
   expect placed.contains("You have 8 coins") and placed.contains("Your baskets (3)")
-  expect baskets_shown(placed).count(row => row.contains("Ngowe")) == 3
+  expect basket_rows(placed).count(row => row.contains("Ngowe")) == 3
 
   sold_out = screen_after(new_game(267), "{chosen}  3a a")
   expect sold_out.contains("You have 38 coins") and sold_out.contains("Your baskets (0)")
 }
 
 test "in deal 49, a first lot selects a basket of use, and a pass keeps the one that's chosen" {
-  expect baskets_shown(screen_after(new_game(49), "b"))[1].starts_with("▸Ngowe")
+  expect basket_rows(screen_after(new_game(49), "b"))[1].starts_with("▸Ngowe")
   placed = screen_after(new_game(49), "b\r{down} 3")
   expect placed.contains("You have 8 coins")
-  expect baskets_shown(placed).map(row => "{row.cut_last(' ').0}")
+  expect basket_rows(placed).map(row => row.words().list()[..2].join(" "))
     == ["Boribo green", "▸Ngowe ripe", "Dodo ripe"]
 }
 
 test "in deal 37, the marker moves up with its basket when one above it rots" {
   keys = "   b\r b\r {choose(3)}"
-  before = baskets_shown(screen_after(new_game(37), keys))
-  expect before.size == 4 and before[0] == "Boribo soft 1" and before[2] == "▸Ngowe soft 3"
-  after = baskets_shown(screen_after(new_game(37), "{keys} "))
-  expect after.size == 3 and after[1] == "▸Ngowe soft 2"
+  before = basket_rows(screen_after(new_game(37), keys))
+  expect before.size == 4 and before[0].starts_with("Boribo soft 1 left")
+  expect before[2].starts_with("▸Ngowe soft 3 left")
+  after = basket_rows(screen_after(new_game(37), "{keys} "))
+  expect after.size == 3 and after[1].starts_with("▸Ngowe soft 2 left")
 }
 
 test "in deal 8, a basket stays selected through a rival's purchase, until it rots" {
   chosen = "b\r{choose(4)}"
-  expect baskets_shown(screen_after(new_game(8), chosen))[3] == "▸Boribo ripe 1"
+  expect basket_rows(screen_after(new_game(8), chosen))[3].starts_with("▸Boribo ripe 1 left")
   pause = screen_after(new_game(8), "{chosen}    ")
   expect pause.contains("Baraka buys the lot for 16 coins.")
-  expect baskets_shown(pause)[3] == "▸Boribo soft 1"
-  expect baskets_shown(screen_after(new_game(8), "{chosen}    \r"))[3] == "▸Boribo soft 1"
+  expect basket_rows(pause)[3].starts_with("▸Boribo soft 1 left")
+  expect basket_rows(screen_after(new_game(8), "{chosen}    \r"))[3]
+    .starts_with("▸Boribo soft 1 left")
 
-  left = baskets_shown(screen_after(new_game(8), "{chosen}    \r "))
+  left = basket_rows(screen_after(new_game(8), "{chosen}    \r "))
   expect left.size == 3 and left[1].starts_with("▸Ngowe soft")
 }
 
@@ -975,16 +1000,16 @@ test "in deal 215, buying a second lot leaves the same basket selected" {
   screen = screen_after(new_game(215), "   b\r {choose(2)}b")
   expect screen.contains("You buy the lot for 18 coins.") and screen.contains("You have 0 coins")
   expect screen.contains("Your baskets (6)")
-  expect baskets_shown(screen)[0].starts_with("Ngowe")
-  expect baskets_shown(screen)[1].starts_with("▸Ngowe")
+  expect basket_rows(screen)[0].starts_with("Ngowe")
+  expect basket_rows(screen)[1].starts_with("▸Ngowe")
 }
 
 test "in deal 0, an a that places nothing leaves the same basket selected" {
   chosen = "b\r{choose(2)}"
-  before = baskets_shown(screen_after(new_game(0), chosen))
+  before = basket_rows(screen_after(new_game(0), chosen))
   expect before.filter(row => row.contains("Dodo"))[1].starts_with("▸")
   screen = screen_after(new_game(0), "{chosen}a")
-  expect screen.contains("\nNo basket is best placed now.\n") and baskets_shown(screen) == before
+  expect screen.contains("\nNo basket is best placed now.\n") and basket_rows(screen) == before
 }
 
 type Move =
@@ -1050,7 +1075,7 @@ test "whatever the player does, the marker is in view, and where the plain model
       marked = model_marker(marked, move, was, game)
       expect window.app.sitting.selected == marked
       if marked is some(id) {
-        shown = area(screen, 16, 4, 42, 37).filter(text => text.starts_with("▸"))
+        shown = basket_rows(screen).filter(text => text.starts_with("▸"))
         expect shown.size == 1
           and shown[0].starts_with("▸{fruit_text(game.baskets[id], game.clock)}")
       }
@@ -1067,11 +1092,12 @@ test "in a list that scrolls, the marker stays in view as baskets above it rot" 
 
   screen = screen_after(app, "{keys} ")
   expect screen.contains("Your baskets (6)")
-  expect baskets_shown(screen).size == 4 and baskets_shown(screen).has("▸{fruit}")
+  expect basket_rows(screen).size == 4
+  expect basket_rows(screen).any(row => row.starts_with("▸{fruit} left"))
 }
 
 // The words of a page of the rules, on one line.
-fn prose(screen: Str) -> Text { area(screen, 6, 17, 0, 80).join(" ") }
+fn prose(screen: Str) -> Text { rules_text.read(screen).join(" ") }
 
 test "in deal 58, u is refused once the pay has been spent, and the rules say so" {
   keys = "b\r2  bu"
