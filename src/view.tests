@@ -32,6 +32,15 @@ fn Window.send(edit self, event: tui.Event) -> Text {
   @draw()
 }
 
+fn Window.click(edit self, column: Int, row: Int) -> Text {
+  @send(:mouse(tui.MouseEvent { act: :press(:left), column, row, mods: :plain }))
+}
+
+fn Window.resize(edit self, size: (Int, Int)) -> Text {
+  @session.resize(size)
+  @draw()
+}
+
 // The same text, with each run of spaces as one.
 fn squeezed(text: Str) -> Text {
   text.lines().map(row => row.words().list().join(" ")).join("\n")
@@ -784,10 +793,12 @@ test "the board is shown in place of the rivals, and the keys list the best gain
 const offer = "· u take back"
 const nothing_to_take_back = "\nThere's nothing to take back.\n"
 
+const first_basket_row = 16
+
 // The rows that are in view in the panel of the player's baskets, squeezed. That panel begins where
 // its border meets that of their orders.
 fn basket_rows(screen: Str) -> List<Text> {
-  rows = screen.lines()[16..].filter_map(row => row.cut_text("││").1)
+  rows = screen.lines()[first_basket_row..].filter_map(row => row.cut_text("││").1)
   rows.map(row => squeezed(row.replace("│", ""))).filter(row => not row.is_empty())
 }
 
@@ -948,6 +959,7 @@ test "at every turn of a game, taking back is offered just when u would work" {
 }
 
 const home = "\x1b[H"
+const end = "\x1b[F"
 
 // The keys that choose the player's nth basket, counting from 1.
 fn choose(nth: Int) -> Text { home + down.repeat(nth - 1) }
@@ -1128,4 +1140,103 @@ test "the rules give every reason that taking back or swapping is refused" (
     :already_swapped => "Once for each boat"
     :no_coin => "pay 1 coin to swap"
   })
+}
+
+test "in deal 16, the first lot is bought and placed as README.md shows" {
+  var window = Window(App.new(16))
+  table = squeezed(window.press("\r"))
+  expect table.contains("Price ▸ 28 ") and table.contains("Worth 34 ")
+
+  bought = window.press("b")
+  expect bought.contains("You have 2 coins") and bought.contains("Your baskets (4)")
+
+  placed = window.press("a")
+  expect placed.contains("You place 4 baskets and earn 34.")
+  expect placed.contains("You have 36 coins") and placed.contains("Your baskets (0)")
+  expect window.press("\r").contains("Boat 1 of 6, lot 2 of 3")
+}
+
+test "after the results of deal 4294967295, which is the highest, n starts deal 0" {
+  var window = Window(App.new(4_294_967_295))
+  expect standings(window.press("\r" + pass_lot.repeat(18))) == [
+    "The last boat has sailed. Amina wins.",
+    "Amina 87 coins",
+    "Zawadi 70 coins",
+    "Baraka 65 coins",
+    "You 30 coins",
+  ]
+
+  table = squeezed(window.press("n"))
+  expect table == screen_after(App.new(0), "\r")
+  expect table.contains("Price ▸ 28 ") and table.contains("Worth 31 ")
+}
+
+test "in deal 16, Escape answers the question on quitting, and u still takes back" {
+  var window = Window(App.new(16))
+  placed = window.press("\rb2")
+  expect placed.contains("You have 10 coins")
+  expect window.press("q").contains("Leave the quay?")
+  expect window.press(escape) == placed
+
+  back = window.press("u")
+  expect back.contains("and repay 8.") and back.contains("You have 2 coins")
+}
+
+test "in deal 16, the game waits while the window is too small" {
+  var window = Window(App.new(16))
+  placed = window.press("\rb2")
+  expect placed.contains("You have 10 coins") and placed.contains(offer)
+
+  too_small = window.resize((79, 24))
+  expect too_small.trim() == "Make the window at least 80 by 24 to play, or press q."
+  expect window.press("ua\rs") == too_small
+  expect window.resize((80, 24)) == placed
+}
+
+test "in deal 16, a larger window centers the table, and gives its extra rows to the player" {
+  var window = Window(App.new(16))
+  rows = window.press("\rb2").lines().map(row => "{row}")
+
+  // The new rows are inside the panels of orders and baskets, just above their bottom border.
+  border = first_basket_row + 4
+  blank = "│{" ".repeat(39)}││{" ".repeat(37)}│"
+  taller = rows[..border] + List.filled(6, blank) + rows[border..]
+  shown = window.resize((100, 30)).lines()
+  expect shown.size == 30
+  for at, row in taller {
+    expect shown[at].trim_end() == (" ".repeat(10) + row).trim_end()
+  }
+}
+
+test "in deal 16, a click selects a basket, and a digit places that one" {
+  var window = Window(App.new(16))
+  _ = window.press("\rb")
+  clicked = window.click(column: 50, row: first_basket_row + 2)
+  expect basket_rows(clicked)[2].starts_with("▸Ngowe ripe 1 left")
+
+  placed = window.press("3")
+  expect placed.contains("The stall pays you 6.") and placed.contains("You have 8 coins")
+  left = basket_rows(placed)
+  expect left.size == 3 and left[0].starts_with("▸Boribo")
+  expect left[1].starts_with("Ngowe ripe 2 left") and left[2].starts_with("Dodo")
+}
+
+test "in deal 215, End and Home select the last and first of six baskets, and scroll to them" {
+  var window = Window(App.new(215))
+  expect window.press("\r   b\r b").contains("Your baskets (6)")
+  expect basket_rows(window.press(end))[3].starts_with("▸Boribo soft 3 left")
+  expect basket_rows(window.press(home))[0].starts_with("▸Ngowe soft 1 left")
+}
+
+test "in deal 17, a basket that would be rotten and can't be repaid is refused for being rotten" {
+  var window = Window(App.new(17))
+  chosen = window.press("\r   b\r{choose(4)}")
+  expect basket_rows(chosen)[3].starts_with("▸Dodo soft 2 left")
+  expect window.press("3  b").contains("You have 0 coins")
+
+  refused = squeezed(window.press("u"))
+  expect refused.contains(
+    "\nIt's too late to take that basket back, since it would be rotten by now.\n"
+  )
+  expect refused.contains("You have 0 coins") and refused.contains("Your baskets (6)")
 }
