@@ -13,6 +13,9 @@ pub const green_pair = OrderCard {
 pub const ripe_dodo = OrderCard { customer: :stall, variety: :dodo, baskets: 1, pay: 8, bonus: 0 }
 pub const soft_single = OrderCard { customer: :juicer, variety: none, baskets: 1, pay: 4, bonus: 0 }
 
+// Nobody can fill this card, since the fixed games have no Boribo.
+pub const unwanted = OrderCard { ..ripe_dodo, variety: :boribo }
+
 pub fn dodo(age: Size) -> Fruit { Fruit { variety: :dodo, age } }
 pub fn ngowe(age: Size) -> Fruit { Fruit { variety: :ngowe, age } }
 

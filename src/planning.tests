@@ -1,5 +1,5 @@
 import ./cards { Customer, Deal, Lot, OrderSize, Variety, deal }
-import ./fixtures { dodo, game_of, green_pair, ngowe, pass, ripe_dodo, soft_single }
+import ./fixtures { dodo, game_of, green_pair, ngowe, pass, ripe_dodo, soft_single, unwanted }
 import ./game { seats }
 
 test "a lot is valued as it will be when delivered, and not as it is now" {
@@ -93,7 +93,7 @@ test "a lot's worth is what really buying it adds, over letting somebody else ha
 
 // A deal in which no card that's drawn later is of any use, since a lot's worth can't foresee
 // those.
-fn deal_with_useless_draws(seed: Int) -> Deal {
+fn deal_with_unwanted_draws(seed: Int) -> Deal {
   var dealt = deal(seed)
   for edit lot in dealt.lots {
     for edit fruit in lot {
@@ -101,8 +101,7 @@ fn deal_with_useless_draws(seed: Int) -> Deal {
     }
   }
 
-  useless = OrderCard { ..ripe_dodo, variety: :boribo }
-  Deal { ..dealt, orders: dealt.orders[..12] + List.filled(12, useless) }
+  Deal { ..dealt, orders: dealt.orders[..12] + List.filled(12, unwanted) }
 }
 
 fn check_later_worths(game: Game, seat: Seat) {
@@ -118,7 +117,7 @@ test "the worth for a later price is the worth when it's called, if the plan is 
   seed: Int,
 ) {
   // Nothing is placed, so the stores fill up as the plans run short of time.
-  var game = Game.new(deal_with_useless_draws(seed))
+  var game = Game.new(deal_with_unwanted_draws(seed))
   pass(edit game, 9 * 8)
   while not game.is_over() {
     for seat in seats { check_later_worths(game, seat) }
@@ -132,25 +131,23 @@ fn game_with_board(lot: Lot, hand: [OrderCard; 3], board: [OrderCard; 3]) -> Gam
   game_of(lot, hand[..].flat_map(card => List.filled(4, card)) + board[..])
 }
 
-const ripe_boribo = OrderCard { ..ripe_dodo, variety: :boribo }
-
 test "a swap's gain counts the lot, what the old order would have paid for it, and the coin" {
-  hand = [ripe_boribo, soft_single, ripe_boribo]
-  game = game_with_board([dodo(0), ngowe(0)], hand, [green_pair, ripe_dodo, ripe_boribo])
+  hand = [unwanted, soft_single, unwanted]
+  game = game_with_board([dodo(0), ngowe(0)], hand, [green_pair, ripe_dodo, unwanted])
   expect swap_gains(game, 0) == [[14, 14, 14], [7, 3, 7], [-1, -5, -1]]
 }
 
 test "a swap's gain counts held baskets, and a lot that the trader can't afford" {
   lot = [dodo(0), dodo(0), dodo(0)]
   triple = OrderCard { ..green_pair, baskets: 3, bonus: 6 }
-  var game = game_with_board(lot, [triple, ripe_boribo, ripe_boribo], [triple; 3])
+  var game = game_with_board(lot, [triple, unwanted, unwanted], [triple; 3])
   _ = game.call([0])
   expect not game.can_afford(0) and swap_gains(game, 0) == [[-1, 29, 29]; 3]
 }
 
 test "of swaps that gain the same, the best has the lowest board number and then order number" {
-  hand = [soft_single, ripe_boribo, ripe_boribo]
-  var game = game_with_board([dodo(0), ngowe(0)], hand, [ripe_boribo, ripe_dodo, ripe_dodo])
+  hand = [soft_single, unwanted, unwanted]
+  var game = game_with_board([dodo(0), ngowe(0)], hand, [unwanted, ripe_dodo, ripe_dodo])
   expect best_swap(game, 0) == Swap { at: 1, slot: 1, gain: 7 }
   game.swap(0, 1, 1)
   expect best_swap(game, 0) is none

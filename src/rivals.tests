@@ -1,5 +1,5 @@
 import ./cards { OrderCard, deal }
-import ./fixtures { dodo, game_of, green_pair, ngowe, pass, ripe_dodo, soft_single }
+import ./fixtures { dodo, game_of, green_pair, ngowe, pass, ripe_dodo, soft_single, unwanted }
 import ./planning { place_due_baskets }
 
 fn first_price_bid(rival: Rival, take game: Game) -> Size? {
@@ -17,18 +17,18 @@ test "Amina bids sooner than Baraka" {
 }
 
 test "Zawadi waits for a bargain, unless somebody else wants the lot" {
-  other = OrderCard { ..ripe_dodo, variety: :ngowe }
-  expect first_price_bid(:zawadi, game_of([dodo(0)], [other, other, other, ripe_dodo])) == 3
-  expect first_price_bid(:zawadi, game_of([dodo(0)], [ripe_dodo, other, other, ripe_dodo])) == 4
+  expect first_price_bid(:zawadi, game_of([dodo(0)], [unwanted, unwanted, unwanted, ripe_dodo]))
+    == 3
+  expect first_price_bid(:zawadi, game_of([dodo(0)], [ripe_dodo, unwanted, unwanted, ripe_dodo]))
+    == 4
 }
 
 test "Zawadi isn't hurried by somebody who wants the lot but can't pay for it" {
   (price, hurries) = each((28, false), (0, true))
-  other = OrderCard { ..ripe_dodo, variety: :boribo }
   rich_order = OrderCard { ..ripe_dodo, baskets: 3, pay: 50 }
   var game = game_of(
     [dodo(0), ngowe(0), ngowe(0), ngowe(0)],
-    [rich_order, other, other, OrderCard { ..ripe_dodo, pay: 60 }],
+    [rich_order, unwanted, unwanted, OrderCard { ..ripe_dodo, pay: 60 }],
   )
   pass(edit game, 7 - price / 4)
   _ = game.call([0])
@@ -61,10 +61,7 @@ test "a rival with too few coins passes, however good the lot" {
 
 test "a rival swaps for a gain of 7, but not for 6" {
   (pay, swap): (Size, Swap?) = each((7, none), (8, Swap { at: 2, slot: 0, gain: 7 }))
-  game = game_of(
-    [dodo(0)],
-    List.filled(14, OrderCard { ..ripe_dodo, variety: :ngowe }) + [OrderCard { ..ripe_dodo, pay }],
-  )
+  game = game_of([dodo(0)], List.filled(14, unwanted) + [OrderCard { ..ripe_dodo, pay }])
   expect chosen_swap(game, each(Rival.all).seat) == swap
 }
 

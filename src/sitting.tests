@@ -1,9 +1,9 @@
 import ./cards { Lot, OrderCard, deal }
-import ./fixtures { dodo, game_of, green_pair, ngowe, recorded_game, ripe_dodo, soft_single }
+import ./fixtures {
+  dodo, game_of, green_pair, ngowe, recorded_game, ripe_dodo, soft_single, unwanted,
+}
 import ./game { BoardSlot, Rate, seats, starting_coins }
 import ./planning { Swap, best_swap, lot_worth, plan_for_store, swap_gains }
-
-const unwanted = OrderCard { ..ripe_dodo, variety: :boribo }
 
 // The player holds an order of each kind, and the rivals want nothing that's for sale. Nor do the
 // six boards, after which the deck starts again.

@@ -1,6 +1,6 @@
 import extra/tui
 import ./cards { OrderCard, stage_at }
-import ./fixtures { dodo, game_of, green_pair, ngowe, recorded_game, ripe_dodo }
+import ./fixtures { dodo, game_of, green_pair, ngowe, recorded_game, ripe_dodo, unwanted }
 import ./game { Basket, Order, Place, Seat, Slot, SwapRefusal, TakingBackRefusal, seats }
 import ./planning { lot_worth, plan_for_store, swap_gains }
 
@@ -175,23 +175,25 @@ test "the rules have a second page on swapping, which fits the screen and leads 
 // Nobody has an order for this fruit, so every lot falls through all eight prices.
 fn idle_game() -> App { app_with(game_of([dodo(9)], [green_pair])) }
 
-const pass_lot = "        \r"
+// Eight passes see off any lot, and Space does nothing once it has gone.
+const eight_passes = "        "
+const skip_lot = eight_passes + "\r"
 
 test "the results name the winner, or all who tie" {
-  tied = screen_after(idle_game(), pass_lot.repeat(18))
+  tied = screen_after(idle_game(), skip_lot.repeat(18))
   expect tied.contains("You, Amina, Baraka and Zawadi share the win.")
   expect tied.contains("--deal 7")
-  expect screen_after(idle_game(), "b\r" + pass_lot.repeat(17))
+  expect screen_after(idle_game(), "b\r" + skip_lot.repeat(17))
     .contains("sailed. Amina, Baraka and")
 
   // Only the player has an order for ripe fruit, and no board offers another.
   won = app_with(game_of([dodo(7)], [ripe_dodo] + List.filled(44, green_pair)))
-  expect screen_after(won, "ba\r" + pass_lot.repeat(17)).contains("You win.")
+  expect screen_after(won, "ba\r" + skip_lot.repeat(17)).contains("You win.")
 }
 
 test "Enter says that it will end the game, after the last lot alone" {
-  expect screen_after(idle_game(), pass_lot.repeat(16) + "b").contains("enter next lot")
-  expect screen_after(idle_game(), pass_lot.repeat(17) + "b").contains("enter end the game")
+  expect screen_after(idle_game(), skip_lot.repeat(16) + "b").contains("enter next lot")
+  expect screen_after(idle_game(), skip_lot.repeat(17) + "b").contains("enter end the game")
 }
 
 // The keys that play a deal until its last lot has gone. A bid is a boat, a lot and a price. The
@@ -300,7 +302,7 @@ test "a game has the cards of the deal number that it's given" {
 }
 
 test "n starts the next deal, but only after the results" {
-  expect screen_after(idle_game(), pass_lot.repeat(18) + "n") == screen_after(App.new(8), "\r")
+  expect screen_after(idle_game(), skip_lot.repeat(18) + "n") == screen_after(App.new(8), "\r")
   expect screen_after(idle_game(), "bn") == screen_after(idle_game(), "b")
 }
 
@@ -379,7 +381,7 @@ test "until the last Enter, other keys than a, 1, 2 and 3 place nothing, and nor
 }
 
 test "a long list of baskets scrolls, and the last can be placed" {
-  orders = [ripe_dodo] + List.filled(11, OrderCard { ..ripe_dodo, variety: :boribo })
+  orders = [ripe_dodo] + List.filled(11, unwanted)
   app = app_with(game_of([ngowe(0), ngowe(0), dodo(0)], orders))
   keys = "  b\r  b{down.repeat(5)}"
   screen = screen_after(app, keys)
@@ -677,7 +679,7 @@ test "in deal 7, a swap at the first price makes the lot worth having, and is th
   expect swapped.contains("Rivals' orders") and swapped.contains("s swap ?")
   expect middle_rows(screen_after(new_game(7), "{swap}s"))[1].starts_with("2 soft Ngowe ○○○ ")
 
-  wait = each("", pass_lot.repeat(2) + " ".repeat(8))
+  wait = each("", skip_lot.repeat(2) + eight_passes)
   refused = screen_after(new_game(7), "{swap}{wait}s2")
   expect refused.contains("you've used this boat's swap")
   expect refused.contains("You've already used this boat's swap.")
@@ -685,7 +687,7 @@ test "in deal 7, a swap at the first price makes the lot worth having, and is th
 }
 
 test "in deal 7, a swap in the pause after the third lot doesn't use up the next boat's" {
-  pause = pass_lot.repeat(2) + " ".repeat(8)
+  pause = skip_lot.repeat(2) + eight_passes
   expect middle_rows(screen_after(new_game(7), "{pause}s")) == [
     "▸1 soft Dodo ○○○ 6 each +6 bonus for 1: +5 for 2: +5 for 3: +5",
     "2 soft Ngowe ○○○ 6 each +6 bonus for 1: +11 for 2: +11 for 3: +11",
@@ -731,7 +733,7 @@ test "in deal 146, the board holds up the auction, and its coin puts the price o
 }
 
 test "in deal 7, s does nothing after the last lot, or at the results" {
-  keys = pass_lot.repeat(17) + " ".repeat(8)
+  keys = skip_lot.repeat(17) + eight_passes
   last = screen_after(new_game(7), keys)
   expect not last.contains("s swap") and screen_after(new_game(7), "{keys}s") == last
   expect standings(screen_after(new_game(7), "{keys}s\rs"))[1..]
@@ -888,7 +890,7 @@ test "in deal 17, a basket that would be rotten can't be taken back" {
 }
 
 test "in deal 4, a basket that's taken back in the last pause is placed as the game ends" {
-  keys = pass_lot.repeat(17) + "b1"
+  keys = skip_lot.repeat(17) + "b1"
   placed = screen_after(new_game(4), keys)
   expect placed.contains("You buy the lot for 21 coins.") and placed.contains("You have 17 coins")
   back = screen_after(new_game(4), "{keys}u")
@@ -927,8 +929,7 @@ test "the only basket can be taken back into an empty store" {
 }
 
 test "a long list scrolls to the basket that's taken back, and the arrows go on from there" {
-  orders = [OrderCard { ..ripe_dodo, baskets: 2 }]
-    + List.filled(44, OrderCard { ..ripe_dodo, variety: :boribo })
+  orders = [OrderCard { ..ripe_dodo, baskets: 2 }] + List.filled(44, unwanted)
   app = app_with(game_of([ngowe(0), ngowe(0), dodo(0)], orders))
   keys = "  b\r  b{down.repeat(5)}1{up.repeat(5)}u"
   expect basket_rows(screen_after(app, keys))[3].starts_with("▸Dodo")
@@ -1097,7 +1098,7 @@ test "whatever the player does, the marker is in view, and where the plain model
 
 test "in a list that scrolls, the marker stays in view as baskets above it rot" {
   lot = [dodo(4), ngowe(0), dodo(1), ngowe(2)]
-  app = app_with(game_of(lot, [OrderCard { ..ripe_dodo, variety: :boribo }]))
+  app = app_with(game_of(lot, [unwanted]))
   (nth, fruit) = each((2, "Ngowe soft 4"), (3, "Dodo soft 3"), (4, "Ngowe soft 2"))
   keys = "   b\r    b\r{choose(nth + each(0, 4))}"
   expect screen_after(app, keys).contains("Your baskets (8)")
@@ -1158,7 +1159,7 @@ test "in deal 16, the first lot is bought and placed as README.md shows" {
 
 test "after the results of deal 4294967295, which is the highest, n starts deal 0" {
   var window = Window(App.new(4_294_967_295))
-  expect standings(window.press("\r" + pass_lot.repeat(18))) == [
+  expect standings(window.press("\r" + skip_lot.repeat(18))) == [
     "The last boat has sailed. Amina wins.",
     "Amina 87 coins",
     "Zawadi 70 coins",
