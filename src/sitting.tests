@@ -1,8 +1,9 @@
+import ./actions { Action, act }
 import ./cards { Lot, OrderCard, deal }
 import ./fixtures {
   dodo, game_of, green_pair, ngowe, recorded_game, ripe_dodo, soft_single, unwanted,
 }
-import ./game { BoardSlot, Rate, seats, starting_coins }
+import ./game { Rate, seats, starting_coins }
 import ./planning { Swap, best_swap, lot_worth, plan_for_store, swap_gains }
 
 // The player holds an order of each kind, and the rivals want nothing that's for sale. Nor do the
@@ -122,7 +123,8 @@ test "a basket that's taken back is selected, though an earlier one would be of 
   var sitting = alone_with([ngowe(0), dodo(0), ngowe(0)])
   sitting.bid()
   before = sitting.game
-  act(edit sitting, :place(1, 0))
+  act(edit sitting, :choose(1))
+  sitting.place_selected(0)
   sitting.take_back()
   expect sitting.news == "You take back the basket, and repay 8."
   expect sitting.game == before and sitting.selected == 1
@@ -133,7 +135,7 @@ test "what places nothing and opens no lot leaves the chance to take back" {
   sitting.bid()
   sitting.go_on()
   sitting.place_selected(0)
-  act(edit sitting, each(Action.bid, :pass, :go_on, :place_all, :place(0, 1), :swap(0, 1)))
+  act(edit sitting, each(Action.bid, :pass, :go_on, :place_all, :place(1), :swap(0, 1)))
   expect sitting.can_take_back()
   sitting.take_back()
   expect sitting.game.store(player)[..2] == [0, 1]
@@ -186,15 +188,14 @@ test "the last lot can be placed until the player ends the game, which places it
   }
 
   expect sitting.game.is_over() and sitting.game.traders[player].coins == 9
-  (action, earned) = each((Action.place_all, 27), (Action.place(2, 0), 8))
+  (action, earned) = each((Action.place_all, 27), (Action.place(0), 8))
   has_ended = each(false, true)
+  act(edit sitting, :choose(2))
   if has_ended { sitting.go_on() }
   act(edit sitting, action)
   expect sitting.game.traders[player].coins == 9 + if has_ended { 27 } else { earned }
   expect (sitting.news == "Your last 3 baskets were placed, and earned 27.") == has_ended
 }
-
-type Action = bid | pass | go_on | place(Size, Slot) | place_all | swap(BoardSlot, Slot) | take_back
 
 test "whatever the player does, the game can be played to a result that then stands" (
   seed: Int,
@@ -264,23 +265,6 @@ fn check_ending(before: Sitting) {
     0 => ""
     1 => "Your last basket was placed, and earned {earned}."
     else => "Your last {placed} baskets were placed, and earned {earned}."
-  }
-}
-
-fn act(edit sitting: Sitting, action: Action) {
-  match action {
-    :bid => sitting.bid()
-    :pass => sitting.pass()
-    :go_on => sitting.go_on()
-    :place_all => sitting.place_all()
-    :take_back => sitting.take_back()
-    :swap(at, slot) => _ = sitting.swap(at, slot)
-    :place(position, slot) => {
-      // A drawn position may be past the end of the store.
-      held = sitting.game.store(player).size
-      if held > 0 { sitting.select(position % held) }
-      sitting.place_selected(slot)
-    }
   }
 }
 
@@ -461,11 +445,11 @@ test "in deal 7, two coins pay for two boats' swaps, and the third is refused" {
 // hand before it's complete.
 test "whatever the player does, nobody swaps twice for one boat or into debt" (
   seed: Int,
-  turns: [(Action, Action); 40],
+  turns: [(Size, Action, Size, Action); 40],
 ) {
   var sitting = Sitting.new(Game.new(deal(seed))), lots_opened = 1, swaps = Set<(Int, Seat)>()
-  for (first, second) in turns {
-    for action in [first, :pass, :pass, second, :pass, :go_on] {
+  for (row, first, later_row, second) in turns {
+    for action in [:choose(row), first, :pass, :pass, :choose(later_row), second, :pass, :go_on] {
       before = sitting
       act(edit sitting, action)
       if before.phase is :after_lot(_) and sitting.phase is :bidding { lots_opened += 1 }
@@ -487,7 +471,7 @@ test "whatever the player does, nobody swaps twice for one boat or into debt" (
 // What a plain model of taking back remembers of a placing.
 data Placing { id: Size, slot: Slot, order: Size, paid: Int }
 
-// Takes back on a copy, and compares that with what the ticket says of this placing.
+// Takes back on a copy, and compares that with what the rules in README.md say of this placing.
 fn check_taking_back(before: Sitting, latest: Placing?) {
   var after = copy before
   after.take_back()
@@ -526,21 +510,22 @@ fn check_taking_back(before: Sitting, latest: Placing?) {
 
 test "whatever the player does, taking back goes as the plain model says" (
   seed: Int,
-  turns: [(Slot, Action, Action); 30],
+  turns: [(Slot, Size, Action, Size, Action); 30],
 ) {
   var sitting = Sitting.new(Game.new(deal(seed))), latest: Placing? = none
-  for (slot, first, second) in turns {
-    for action in [Action.pass, :bid, :place(0, slot), first, :go_on, :place(1, slot), second] {
+  for (slot, row, first, later_row, second) in turns {
+    buying: List<Action> = [:pass, :bid, :choose(0), :place(slot), :choose(row), first]
+    going_on: List<Action> = [:go_on, :choose(1), :place(slot), :choose(later_row), second]
+    for action in buying + going_on {
       before = sitting
       act(edit sitting, action)
       if sitting.phase is :finished { return }
 
       (was, game) = (before.game, sitting.game)
       match action {
-        :place(position, with_slot) if game != was => {
-          store = was.store(player)
+        :place(with_slot) if game != was => {
           latest = Placing {
-            id: store[position % store.size],
+            id: before.selected else panic("a basket was placed, but none was selected"),
             slot: with_slot,
             order: was.traders[player].hand[with_slot],
             paid: game.traders[player].coins - was.traders[player].coins,

@@ -1,7 +1,8 @@
 import extra/tui
+import ./actions { Action, row_in_store }
 import ./cards { OrderCard, stage_at }
 import ./fixtures { dodo, game_of, green_pair, ngowe, recorded_game, ripe_dodo, unwanted }
-import ./game { Basket, Order, Place, Seat, Slot, SwapRefusal, TakingBackRefusal, seats }
+import ./game { Basket, Order, Place, Seat, SwapRefusal, TakingBackRefusal, seats }
 import ./planning { lot_worth, plan_for_store, swap_gains }
 
 fn app_with(game: Game) -> App { App { deal_number: 7, sitting: Sitting.new(game) } }
@@ -1025,29 +1026,17 @@ test "in deal 0, an a that places nothing leaves the same basket selected" {
   expect screen.contains("\nNo basket is best placed now.\n") and basket_rows(screen) == before
 }
 
-type Move =
-  | bid
-  | pass
-  | go_on
-  | choose(u8)
-  | place(Slot)
-  | place_all
-  | swap(Slot)
-  | take_back
-  | look_around
-
-fn keys_for(move: Move, game: Game) -> Text {
-  match move {
+fn keys_for(action: Action, game: Game) -> Text {
+  match action {
     :bid => "b"
     :pass => " "
     :go_on => "\r"
-    :choose(row) => choose(1 + row % max(game.store(player).size, 1))
+    :choose(row) => choose(1 + (row_in_store(game, row) else 0))
     :place(slot) => "{slot + 1}"
     :place_all => "a"
     // A refusal leaves the board open.
-    :swap(slot) => "s{slot + 1}{escape}"
+    :swap(at, slot) => "s{down.repeat(at)}{slot + 1}{escape}"
     :take_back => "u"
-    :look_around => "s{down}s?{down}\rq{down}n"
   }
 }
 
@@ -1059,38 +1048,49 @@ fn first_useful_row(game: Game) -> Size {
   }) else 0
 }
 
-// A plain model of which basket is marked after a move, if `marked` was before it.
-fn model_marker(marked: Size?, move: Move, was: Game, game: Game) -> Size? {
+// A plain model of which basket is marked after an action, if `marked` was before it.
+fn model_marker(marked: Size?, action: Action, was: Game, game: Game) -> Size? {
   store = game.store(player)
   first_useful = try store.get(first_useful_row(game))
-  match move {
+  match action {
     :choose(row) => store[row % store.size]
-    :place(_) | :place_all | :swap(_) if game != was => first_useful
+    :place(_) | :place_all | :swap(_, _) if game != was => first_useful
     :take_back if game != was => store.filter(id => not was.store(player).has(id))[0]
     else => if marked is some(id) and game.age(id) < 14 { id } else { first_useful }
   }
 }
 
+fn check_marker(sitting: Sitting, screen: Str, marked: Size?) {
+  expect sitting.selected == marked
+  id = marked else return
+  game = sitting.game
+  shown = basket_rows(screen).filter(row => row.starts_with("▸"))
+  expect shown.size == 1 and shown[0].starts_with("▸{fruit_text(game.baskets[id], game.clock)}")
+}
+
+// Presses ↓ on the board, the rules and the question on quitting, and comes back from each.
+const look_around = "s{down}s?{down}\rq{down}n"
+
 test "whatever the player does, the marker is in view, and where the plain model says" (
   seed: u32,
-  turns: [(u8, Move, Move); 8],
+  turns: [(Size, Action, Action, u8); 8],
 ) {
   var window = Window(new_game(seed)), marked: Size? = none
-  for (row, first, second) in turns {
-    for move in [Move.pass, :choose(row), :pass, first, :pass, :bid, second, :go_on] {
+  for (row, first, second, look_after) in turns {
+    actions = [Action.pass, :choose(row), :pass, first, :pass, :bid, second, :go_on]
+    for step, action in actions {
       was = window.app.sitting.game
-      screen = window.press(keys_for(move, was))
+      screen = window.press(keys_for(action, was))
       game = window.app.sitting.game
-      if move is :place(_) {
+      if action is :place(_) {
         expect was.store(player).all(id => marked == id or game.store(player).has(id))
       }
 
-      marked = model_marker(marked, move, was, game)
-      expect window.app.sitting.selected == marked
-      if marked is some(id) {
-        shown = basket_rows(screen).filter(text => text.starts_with("▸"))
-        expect shown.size == 1
-          and shown[0].starts_with("▸{fruit_text(game.baskets[id], game.clock)}")
+      marked = model_marker(marked, action, was, game)
+      check_marker(window.app.sitting, screen, marked)
+      if step == look_after % actions.size {
+        back = window.press(look_around)
+        check_marker(window.app.sitting, back, marked)
       }
     }
   }
