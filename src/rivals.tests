@@ -1,5 +1,8 @@
-import ./cards { OrderCard, deal }
-import ./fixtures { dodo, game_of, green_pair, ngowe, pass, ripe_dodo, soft_single, unwanted }
+import ./cards { Lot, OrderCard, deal }
+import ./fixtures {
+  deck_for, dodo, game_ending_with, game_of, green_pair, ngowe, pass, ripe_dodo, soft_single,
+  unwanted,
+}
 import ./planning { place_due_baskets }
 
 fn first_price_bid(rival: Rival, take game: Game) -> Size? {
@@ -41,6 +44,26 @@ test "a rival goes on waiting while a step costs no more than it saves" {
     card => List.filled(4, card)
   )
   expect first_price_bid(:baraka, game_of([dodo(4)], hands)) == 3
+}
+
+test "a rival waits for the last lot, if a step saves a coin and leaves it worth as much" {
+  green_dodo = OrderCard { ..green_pair, variety: :dodo, baskets: 1, bonus: 0 }
+  ripe_any = OrderCard { ..ripe_dodo, variety: none, pay: 9 }
+  last_boat: [Lot; 3] = [[ngowe(9)], [dodo(3), ngowe(2)], [dodo(0)]]
+  var game = game_ending_with(last_boat, deck_for([[], [green_dodo, ripe_any]]))
+  pass(edit game, 15 * 8)
+  _ = game.call([0])
+  _ = game.call([1])
+
+  // Only one more step is sure, so Amina keeps her Dodo for the stall, and the exporter is free for
+  // the lot. A plan that counted on a pass too would give it her Dodo, and see no use in waiting.
+  expect place_due_baskets(edit game, 1) == 0
+  expect game.price() == 7 and lot_worth(game, 1) == 8
+  expect not Rival.amina.bids(game)
+
+  pass(edit game, 1)
+  _ = place_due_baskets(edit game, 1)
+  expect game.price() == 6 and lot_worth(game, 1) == 8
 }
 
 test "a rival bids at the last price at which the fruit would arrive green" {

@@ -1,17 +1,13 @@
 import ./actions { Action, act }
 import ./cards { Lot, OrderCard, deal }
 import ./fixtures {
-  dodo, game_of, green_pair, ngowe, recorded_game, ripe_dodo, soft_single, unwanted,
+  deck_for, dodo, game_ending_with, game_of, green_pair, ngowe, one_of_each, ripe_dodo, unwanted,
 }
 import ./game { Rate, seats, starting_coins }
 import ./planning { Swap, best_swap, lot_worth, plan_for_store, swap_gains }
 
-// The player holds an order of each kind, and the rivals want nothing that's for sale. Nor do the
-// six boards, after which the deck starts again.
-fn alone_with(lot: Lot) -> Sitting {
-  hands = [green_pair, ripe_dodo, soft_single].flat_map(card => [card] + List.filled(3, unwanted))
-  Sitting.new(game_of(lot, hands + List.filled(18, unwanted)))
-}
+// The player holds an order of each kind, and neither the rivals nor the boards want anything.
+fn alone_with(lot: Lot) -> Sitting { Sitting.new(game_of(lot, deck_for([one_of_each]))) }
 
 test "a pass lowers the price" {
   var sitting = alone_with([dodo(0)])
@@ -240,8 +236,20 @@ test "at the results nobody holds a basket that's wanted, whether or not the pla
   check_ending(play_to_last_lot(Game.new(deal(seed)), passes, places_earlier))
 }
 
-test "in deal 2, a last basket is counted though its twin was placed with the same order" {
-  check_ending(play_to_last_lot(recorded_game(2), [0; 18], places_earlier: true))
+test "a last basket is counted though its twin was placed with the same order" {
+  twin = ngowe(0)
+  var sitting = Sitting.new(game_ending_with([[dodo(12)], [twin], [twin]], deck_for([one_of_each])))
+  while sitting.game.lot < 15 {
+    pass_lot(edit sitting)
+    sitting.go_on()
+  }
+
+  for action in [Action.bid, :go_on, :bid, :place_all, :go_on, :bid] { act(edit sitting, action) }
+
+  check_ending(sitting)
+  sitting.go_on()
+  expect sitting.news == "Your last basket was placed, and earned 11."
+  expect sitting.game.baskets[16] == sitting.game.baskets[17]
 }
 
 fn check_ending(before: Sitting) {
@@ -279,21 +287,21 @@ test "a rival collects all that they valued a lot at, however the player bids" (
   check_rivals_collect(Game.new(deal(seed)), player_bids)
 }
 
-test "a rival collects what they valued in deal 15, where a kept basket was once counted on" {
-  check_rivals_collect(recorded_game(15), [])
-}
+test "a rival doesn't pay for a lot as if a basket that they've kept back could still be placed" {
+  green_single = OrderCard { ..green_pair, baskets: 1, pay: 11, bonus: 0 }
+  aminas: List<OrderCard> = [green_single, OrderCard { ..ripe_dodo, pay: 12 }]
+  start = game_of([dodo(4)], deck_for([[], aminas]))
 
-test "in deal 102280, Amina waits for the last lot, since a step saves more than it costs" {
-  var sitting = Sitting.new(recorded_game(102_280))
-  while sitting.game.lot < 17 {
-    sitting.pass()
-    sitting.go_on()
-  }
+  // Amina buys a green Dodo, and keeps it for the stall.
+  var sitting = Sitting.new(start)
+  sitting.pass()
+  expect sitting.game.store(1) == [0]
 
-  opening = sitting.game
+  // When the next one arrives, both will be too ripe for the exporter, so it's of no use to her.
+  sitting.go_on()
   sitting.pass()
   expect sitting.phase == :bidding
-  expect lot_worth(sitting.game, 1) - sitting.game.price() > lot_worth(opening, 1) - opening.price()
+  check_rivals_collect(start, [])
 }
 
 fn check_rivals_collect(start: Game, player_bids: [Bool]) {

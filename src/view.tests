@@ -1,15 +1,14 @@
 import extra/tui
 import ./actions { Action, row_in_store }
-import ./cards { OrderCard, stage_at }
-import ./fixtures { dodo, game_of, green_pair, ngowe, recorded_game, ripe_dodo, unwanted }
+import ./cards { Fruit, Lot, OrderCard, stage_at }
+import ./fixtures {
+  deck_for, dodo, game_ending_with, game_of, green_pair, ngowe, one_of_each, ripe_dodo, soft_single,
+  unwanted,
+}
 import ./game { Basket, Order, Place, Seat, SwapRefusal, TakingBackRefusal, seats }
 import ./planning { lot_worth, plan_for_store, swap_gains }
 
 fn app_with(game: Game) -> App { App { deal_number: 7, sitting: Sitting.new(game) } }
-
-fn recorded_app(deal_number: u32) -> App {
-  App { deal_number, sitting: Sitting.new(recorded_game(deal_number)) }
-}
 
 // The app in a window of its own, with no terminal. Each method returns the text that it then
 // shows.
@@ -67,24 +66,19 @@ test "Space passes, and the columns end at a price of nothing" {
   expect screen.contains("Price ▸ 2 1 0 │") and screen.contains("Dodo rotten rotten rotten │")
 }
 
-test "in deal 592, the last boat's lot is worth what the screen foretold for its price" {
-  var keys = ""
-  for lot in 0..16 {
-    passes = match lot {
-      4 => 2
-      9 => 5
-      15 => 3
-      else => 8
-    }
+test "the last lot is worth what the screen foretold for its price, if the advice is followed" {
+  hand: List<OrderCard> = [green_pair, OrderCard { ..ripe_dodo, pay: 9 }]
+  app = app_with(game_ending_with([[ngowe(9)], [dodo(2)], [dodo(2)]], deck_for([hand])))
 
-    keys.add("a ".repeat(passes) + "aba\r")
-  }
+  // The Dodo in store isn't sure to ripen in time, so it goes to the exporter now. That leaves the
+  // stall free for the last lot, which arrives ripe after a pass.
+  keys = skip_lot.repeat(15) + "b\rb\r"
+  early = screen_after(app, keys)
+  expect early.contains("Dodo green 2 left order 1 now!")
+  expect early.contains("Price ▸ 7 6 5 4 3") and early.contains("Worth 11 9 9 9 9")
 
-  early = screen_after(recorded_app(592), keys)
-  later = screen_after(recorded_app(592), keys + "a ".repeat(3))
-  expect early.contains("Price ▸ 21 18 15 12 9") and later.contains("Price ▸ 12 9")
-  expect later.contains("Worth 7 7 ")
-  expect early.contains("Worth 11 11 11 7 7")
+  later = screen_after(app, keys + "a ".repeat(each(1..=4)))
+  expect later.contains("Worth 9 ")
 }
 
 test "b bids, and Enter goes on to the next lot" {
@@ -197,98 +191,98 @@ test "Enter says that it will end the game, after the last lot alone" {
   expect screen_after(idle_game(), skip_lot.repeat(17) + "b").contains("enter end the game")
 }
 
-// The keys that play a deal until its last lot has gone. A bid is a boat, a lot and a price. The
-// player passes at every other price, and presses a after every call but the last.
-fn keys_to_last_lot(deal_number: u32, bids: [(Int, Int, Int)]) -> Text {
-  var sitting = recorded_app(deal_number).sitting, keys = ""
-  loop {
-    game = sitting.game
-    is_bid = bids.has((game.lot / 3 + 1, game.lot % 3 + 1, game.price()))
-    if is_bid { sitting.bid() } else { sitting.pass() }
-    keys.add(if is_bid { "b" } else { " " })
-    if sitting.game.is_over() { return keys }
-
-    sitting.place_all()
-    keys.add(if sitting.phase is :bidding { "a" } else { "a\r" })
-    sitting.go_on()
-  }
+// The player holds an order of each kind, and spends 21 of their 30 coins on the last boat. It
+// brings these baskets, one to a lot, which are three steps older when the last is sold. Baraka has
+// made 2 coins by then, and the others nothing. `next_card` is the next order that the player would
+// draw.
+fn last_pause(baskets: [Fruit; 3], next_card: OrderCard = unwanted) -> App {
+  // Baraka's one order draws a card, so the boards need one more.
+  deck = deck_for([one_of_each, [], [soft_single]]) + [unwanted, next_card]
+  [first, second, third] = baskets
+  var window = Window(app_with(game_ending_with([[first], [second], [third]], deck)))
+  _ = window.press(skip_lot.repeat(15) + "b\rb\rb")
+  window.app
 }
 
-fn screen_after_last_lot(deal_number: u32, bids: [(Int, Int, Int)], keys: Str) -> Text {
-  screen_after(recorded_app(deal_number), keys_to_last_lot(deal_number, bids) + keys)
-}
+// Two are green, for the exporter's 19 coins, and one is a ripe Dodo, for the stall's 8.
+const winning_baskets = [dodo(0), ngowe(0), dodo(4)]
+
+// The same, but the ripe one is a Ngowe, which no order in hand takes.
+const baskets_with_spare = [dodo(0), ngowe(0), ngowe(4)]
 
 // The lines of the results between the picture and the deal number, without their bars.
 fn standings(screen: Str) -> List<Text> { results_text.read(screen.replace("█", "")) }
 
-const bids_in_534 = [(2, 3, 16), (5, 3, 12), (6, 3, 15)]
-
-test "in deal 534, Enter places what's left of the last lot, which wins the game" {
+test "Enter places what's left of the last baskets, which wins the game" {
   (keys, purse, placed): (Str, Int, List<Text>) = each(
-    ("", 43, ["Your last 3 baskets were placed, and earned 30."]),
-    ("12", 62, ["Your last basket was placed, and earned 11."]),
-    ("a", 73, []),
+    ("", 9, ["Your last 3 baskets were placed, and earned 27."]),
+    ("11", 28, ["Your last basket was placed, and earned 8."]),
+    ("a", 36, []),
   )
 
-  expect screen_after_last_lot(534, bids_in_534, keys).contains("You have {purse} coins")
-  expect standings(screen_after_last_lot(534, bids_in_534, "{keys}\r"))
+  app = last_pause(winning_baskets)
+  expect screen_after(app, keys).contains("You have {purse} coins")
+  expect standings(screen_after(app, "{keys}\r"))
     == ["The last boat has sailed. You win. Hongera!"]
       + placed
-      + ["You 73 coins", "Zawadi 59 coins", "Amina 56 coins", "Baraka 49 coins"]
+      + ["You 36 coins", "Baraka 32 coins", "Amina 30 coins", "Zawadi 30 coins"]
 }
 
-test "in deal 534, ? shows the rules from the results, where n waits until they're back" {
-  results = screen_after_last_lot(534, bids_in_534, "\r")
-  rules = screen_after_last_lot(534, bids_in_534, "\r?")
+test "? shows the rules from the results, where n waits until they're back" {
+  app = last_pause(winning_baskets)
+  results = screen_after(app, "\r")
+  rules = screen_after(app, "\r?")
   expect rules.contains("Mombasa.")
     and rules.ends_with("\n→ swapping and taking back enter back q quit")
   expect results.ends_with("\nn new game ? rules q quit")
-  expect screen_after_last_lot(534, bids_in_534, "\r?n") == rules
-  expect screen_after_last_lot(534, bids_in_534, "\r?n\r") == results
+  expect screen_after(app, "\r?n") == rules
+  expect screen_after(app, "\r?n\r") == results
 
-  next_game = screen_after_last_lot(534, bids_in_534, "\r?n\rn")
-  expect next_game == screen_after(new_game(535), "")
+  next_game = screen_after(app, "\r?n\rn")
+  expect next_game == screen_after(new_game(app.deal_number + 1), "")
   expect next_game.contains("Buy a lot to fill your orders.")
 }
 
-test "in deal 534, a store that's emptied after the last lot says that no baskets are left" {
-  expect screen_after_last_lot(534, bids_in_534, "a").contains("│ No baskets left. │")
+test "a store that's emptied after the last lot says that no baskets are left" {
+  expect basket_rows(screen_after(last_pause(winning_baskets), "a")) == ["No baskets left."]
 }
 
-test "in deal 8, an order that's drawn as the game ends takes a spare basket" {
-  table = screen_after_last_lot(8, [(6, 3, 21)], "")
+test "an order that's drawn as the game ends takes a spare basket" {
+  app = last_pause(baskets_with_spare, next_card: OrderCard { ..ripe_dodo, variety: none, pay: 6 })
+  table = screen_after(app, "")
   expect table.contains("You have 9 coins") and table.count("now!") == 2
   expect table.count("spare") == 1
-  expect standings(screen_after_last_lot(8, [(6, 3, 21)], "\r")) == [
-    "The last boat has sailed. Baraka wins.",
-    "Your last 3 baskets were placed, and earned 26.",
-    "Baraka 94 coins",
-    "Zawadi 74 coins",
-    "Amina 37 coins",
-    "You 35 coins",
-  ]
-}
-
-test "in deal 543, a last basket that no order takes counts for nothing" {
-  bids = [(1, 1, 28), (2, 1, 28), (2, 3, 6), (6, 3, 18)]
-  expect screen_after_last_lot(543, bids, "").contains("Ngowe ripe")
-  expect standings(screen_after_last_lot(543, bids, "\r")) == [
+  expect standings(screen_after(app, "\r")) == [
     "The last boat has sailed. You win. Hongera!",
-    "Your last 2 baskets were placed, and earned 20.",
-    "You 55 coins",
-    "Amina 53 coins",
-    "Baraka 53 coins",
-    "Zawadi 52 coins",
+    "Your last 3 baskets were placed, and earned 25.",
+    "You 34 coins",
+    "Baraka 32 coins",
+    "Amina 30 coins",
+    "Zawadi 30 coins",
   ]
 }
 
-test "in deal 512, the last baskets earn a share of the win" {
-  bids = [(2, 2, 15), (4, 1, 28), (4, 3, 21), (5, 3, 21), (6, 3, 12)]
-  expect standings(screen_after_last_lot(512, bids, "\r"))[..4] == [
+test "a last basket that no order takes counts for nothing" {
+  app = last_pause(baskets_with_spare)
+  expect basket_rows(screen_after(app, ""))[2] == "Ngowe ripe 3 left spare"
+  expect standings(screen_after(app, "\r")) == [
+    "The last boat has sailed. Baraka wins.",
+    "Your last 2 baskets were placed, and earned 19.",
+    "Baraka 32 coins",
+    "Amina 30 coins",
+    "Zawadi 30 coins",
+    "You 28 coins",
+  ]
+}
+
+test "the last baskets can earn a share of the win" {
+  // The third is soft, for the juicer's 4 coins.
+  app = last_pause([dodo(0), ngowe(0), ngowe(8)])
+  expect standings(screen_after(app, "\r"))[..4] == [
     "The last boat has sailed. You and Baraka share the win.",
     "Your last 3 baskets were placed, and earned 23.",
-    "You 72 coins",
-    "Baraka 72 coins",
+    "You 32 coins",
+    "Baraka 32 coins",
   ]
 }
 
