@@ -6,7 +6,8 @@ import io
 import screen_io { ScreenIo }
 import terminal
 import extra/term_ui as ui
-import ./view { App }
+import ./app { App }
+import ./view
 
 // An auction card game where the cargo ripens while the bidding goes on.
 data Options {

@@ -18,13 +18,13 @@ fn scene() {
   for row in quay_scene { ui.label(" {row}", style: Style { color: :cyan }) }
 }
 
-pub type RulesPage = auction | swapping
+pub type RulesPage = auction | swapping_and_taking_back
 
 pub fn rules(page: RulesPage) {
   scene()
   ui.column(height: :fill, gap: 1, padding: (2, 1), () => match page {
     :auction => auction_rules()
-    :swapping => {
+    :swapping_and_taking_back => {
       swapping_rules()
       taking_back_rules()
     }

@@ -1,23 +1,24 @@
 // The bottom of the screen: the rivals' orders or the board, and the player's orders and baskets.
 import extra/term_ui as ui
 import extra/tui { Run }
+import ./app { App }
 import ./cards { Fruit, OrderCard, Stage, stage_at }
 import ./game { BoardSlot, Game, Order, board_size }
 import ./look { bold, chip, faint, good, line, run, signed }
 import ./planning { Move, plan_for_store, swap_gains }
 import ./rivals { Rival }
-import ./sitting { Sitting, name_of, player }
+import ./sitting { name_of, player }
 
-pub fn show(edit sitting: Sitting, edit chosen_card: BoardSlot?, offers_take_back: Bool) {
-  if chosen_card is some(at) {
-    chosen_card = board_panel(sitting.game, at)
+pub fn show(edit app: App) {
+  if app.chosen_card is some(at) {
+    app.chosen_card = board_panel(app.sitting.game, at)
   } else {
-    rivals_panel(sitting.game)
+    rivals_panel(app.sitting.game)
   }
 
   ui.row(height: :fill, () => {
-    orders_panel(sitting.game)
-    store_panel(edit sitting, takes_focus: chosen_card is none, offers_take_back)
+    orders_panel(app.sitting.game)
+    store_panel(edit app)
   })
 }
 
@@ -98,12 +99,14 @@ fn orders_panel(game: Game) {
   })
 }
 
-fn store_panel(edit sitting: Sitting, takes_focus: Bool, offers_take_back: Bool) {
+fn store_panel(edit app: App) {
+  offer = if app.offers_take_back() { " · u take back" } else { "" }
+  takes_focus = app.screen() is :table
+  edit sitting = app.sitting
   store = sitting.game.store(player)
   held = store.map(id => sitting.game.fruit(id))
   moves = plan_for_store(sitting.game, player).moves
-  title = "Your baskets ({held.size})" + if offers_take_back { " · u take back" } else { "" }
-  ui.panel(title, width: :fill, () => {
+  ui.panel("Your baskets ({held.size}){offer}", width: :fill, () => {
     if held.is_empty() {
       hint = if sitting.game.is_over() {
         "No baskets left."

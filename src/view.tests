@@ -1,11 +1,12 @@
 import extra/tui
 import ./actions { Action, row_in_store }
-import ./cards { Fruit, Lot, OrderCard, stage_at }
+import ./app { new_game }
+import ./cards { Fruit, Lot, OrderCard, deal, stage_at }
 import ./fixtures {
   deck_for, dodo, game_ending_with, game_of, green_pair, ngowe, one_of_each, ripe_dodo, soft_single,
   unwanted,
 }
-import ./game { Basket, Order, Place, Seat, SwapRefusal, TakingBackRefusal, seats }
+import ./game { Basket, Game, Order, Place, Seat, SwapRefusal, TakingBackRefusal, seats }
 import ./planning { lot_worth, plan_for_store, swap_gains }
 
 fn app_with(game: Game) -> App { App { deal_number: 7, sitting: Sitting.new(game) } }
