@@ -1,56 +1,23 @@
-import extra/tui
 import ./actions { Action, row_in_store }
 import ./app { new_game }
-import ./cards { Fruit, Lot, OrderCard, deal, stage_at }
+import ./cards { Fruit, OrderCard, deal, stage_at }
 import ./fixtures {
   deck_for, dodo, game_ending_with, game_of, green_pair, ngowe, one_of_each, ripe_dodo, soft_single,
   unwanted,
 }
-import ./game { Basket, Game, Order, Place, Seat, SwapRefusal, TakingBackRefusal, seats }
+import ./game { Game, Order, SwapRefusal, TakingBackRefusal, seats }
 import ./planning { lot_worth, plan_for_store, swap_gains }
-
-fn app_with(game: Game) -> App { App { deal_number: 7, sitting: Sitting.new(game) } }
-
-// The app in a window of its own, with no terminal. Each method returns the text that it then
-// shows.
-data Window { app: App, session: ui.Session }
-
-fn Window.new(take app: App, size: (Int, Int) = (80, 24)) -> Window {
-  Window { app, session: ui.Session.new(size) }
+import ./view_tests/helpers/keyboard {
+  choose, down, eight_passes, end, escape, home, next_page, previous_page, skip_lot, up,
 }
-
-fn Window.draw(edit self) -> Text {
-  @session.render((edit provider) => with ui.View = edit provider { show(edit @app) }).text()
+import ./view_tests/helpers/model {
+  baskets_at, first_useful_row, fruit_text, names, order_text, unrotted,
 }
-
-fn Window.press(edit self, keys: Str) -> Text {
-  @session.send_keys(keys)
-  @draw()
+import ./view_tests/helpers/reading {
+  Area, basket_rows, first_basket_row, key_row, middle_rows, offer, squeezed, standings, title_row,
 }
-
-fn Window.send(edit self, event: tui.Event) -> Text {
-  @session.send_event(event)
-  @draw()
-}
-
-fn Window.click(edit self, column: Int, row: Int) -> Text {
-  @send(:mouse(tui.MouseEvent { act: :press(:left), column, row, mods: :plain }))
-}
-
-fn Window.resize(edit self, size: (Int, Int)) -> Text {
-  @session.resize(size)
-  @draw()
-}
-
-// The same text, with each run of spaces as one.
-fn squeezed(text: Str) -> Text {
-  text.lines().map(row => row.words().list().join(" ")).join("\n")
-}
-
-// The squeezed screen, after these keys are typed.
-fn screen_after(take app: App, keys: Str) -> Text {
-  var window = Window(app)
-  squeezed(window.press(keys))
+import ./view_tests/helpers/window {
+  Window, app_with, game_after, idle_game, play_through, screen_after,
 }
 
 test "the lot is shown as it would arrive at each price" {
@@ -94,12 +61,6 @@ test "prices that the player can't pay are marked" {
   app = app_with(game_of([dodo(9), dodo(9), dodo(9)], [green_pair]))
   expect screen_after(app, "b\r").contains("Profit short short short short -9")
 }
-
-const up = "\x1b[A"
-const down = "\x1b[B"
-const next_page = "\x1b[C"
-const previous_page = "\x1b[D"
-const escape = "\x1b"
 
 test "everyone's orders are face up" {
   screen = screen_after(app_with(game_of([dodo(0)])), "")
@@ -168,13 +129,6 @@ test "the rules have a second page on swapping, which fits the screen and leads 
     == screen_after(new_game(1), "")
 }
 
-// Nobody has an order for this fruit, so every lot falls through all eight prices.
-fn idle_game() -> App { app_with(game_of([dodo(9)], [green_pair])) }
-
-// Eight passes see off any lot, and Space does nothing once it has gone.
-const eight_passes = "        "
-const skip_lot = eight_passes + "\r"
-
 test "the results name the winner, or all who tie" {
   tied = screen_after(idle_game(), skip_lot.repeat(18))
   expect tied.contains("You, Amina, Baraka and Zawadi share the win.")
@@ -210,9 +164,6 @@ const winning_baskets = [dodo(0), ngowe(0), dodo(4)]
 
 // The same, but the ripe one is a Ngowe, which no order in hand takes.
 const baskets_with_spare = [dodo(0), ngowe(0), ngowe(4)]
-
-// The lines of the results between the picture and the deal number, without their bars.
-fn standings(screen: Str) -> List<Text> { results_text.read(screen.replace("█", "")) }
 
 test "Enter places what's left of the last baskets, which wins the game" {
   (keys, purse, placed): (Str, Int, List<Text>) = each(
@@ -385,46 +336,6 @@ test "a long list of baskets scrolls, and the last can be placed" {
   expect screen_after(app, "{keys}1").contains("The stall pays you 8.")
 }
 
-const names = ["You", "Amina", "Baraka", "Zawadi"]
-
-// Calls `check` with each screen of a game. The player bids late, and places only at some prices,
-// so that their store holds fruit of many ages.
-fn play_through(deal_number: u32, check: fn(Sitting, Str)) {
-  var window = Window(new_game(deal_number)), keys = ""
-  loop {
-    screen = window.press(keys)
-    check(window.app.sitting, screen)
-    game = window.app.sitting.game
-    keys = match window.app.sitting.phase {
-      :bidding if game.rate <= 3 + game.lot % 3 and game.can_afford(player) => "b"
-      :bidding => if game.clock % 3 == 0 { "a " } else { " " }
-      :after_lot(_) => "\r"
-      :finished => return
-    }
-  }
-}
-
-// A rectangle on an 80 by 24 screen. One that's narrower than that can't be read once it's
-// squeezed.
-data Area { top: Size, height: Size = 1, left: Size = 0, width: Size = 80 }
-
-// The area's lines that aren't blank, squeezed.
-fn Area.read(self, screen: Str) -> List<Text> {
-  var found = List<Text>()
-  for row in screen.lines()[@top..@top + @height] {
-    var text = ""
-    for column, char in row.char_list() {
-      if @left <= column < @left + @width { text.push_char(char) }
-    }
-
-    if not text.is_blank() { found.push(squeezed(text)) }
-  }
-
-  found
-}
-
-const title_row = Area { top: 0 }
-const key_row = Area { top: 23 }
 const whole_page = Area { top: 1, height: 22 }
 const above_board = Area { top: 0, height: 10 }
 const below_board = Area { top: 15, height: 8 }
@@ -433,7 +344,6 @@ const next_lot = Area { top: 2, height: 7, left: 50, width: 14 }
 const lot_after_next = Area { top: 2, height: 7, left: 65, width: 14 }
 const player_orders = Area { top: 17, height: 3, left: 1, width: 39 }
 const rules_text = Area { top: 6, height: 17 }
-const results_text = Area { top: 6, height: 11 }
 const verdict_row = Area { top: 7 }
 const last_baskets_row = Area { top: 8 }
 
@@ -446,25 +356,8 @@ fn hammer_rows(baskets: Size) -> Area { Area { top: 2, height: 1 + baskets, left
 // The traders' bars on the results, which move down for a line about the last baskets.
 fn purse_rows(news_rows: Size) -> Area { Area { top: 9 + news_rows, height: 7 } }
 
-fn baskets_at(game: Game, place: Place) -> List<Basket> {
-  game.baskets.filter(basket => basket.place == place)
-}
-
-fn unrotted(game: Game, seat: Seat) -> List<Basket> {
-  baskets_at(game, :in_store(seat)).filter(basket => game.clock - basket.picked_at < 14)
-}
-
-fn fruit_text(basket: Basket, clock: Int) -> Text {
-  "{basket.variety.title} {stage_at(clock - basket.picked_at).name}"
-}
-
 fn lot_text(game: Game, lot: Size) -> List<Text> {
   baskets_at(game, :in_lot(lot)).map(basket => fruit_text(basket, game.clock))
-}
-
-fn order_text(order: Order) -> Text {
-  marks = "●".repeat(order.filled) + "○".repeat(order.card.baskets - order.filled)
-  "{order.card.customer.wants.name} {order.card.variety?.title else "any"} {marks}"
 }
 
 test "the title bar counts the boats and lots, and has the player's coins" {
@@ -645,17 +538,6 @@ test "the table speaks of buying just while there's a lot left to buy" {
   }
 }
 
-// The rows of the board, or else of the rivals' orders, squeezed.
-fn middle_rows(screen: Str) -> List<Text> {
-  screen.lines()[11..14].map(row => squeezed(row.replace("│", "")))
-}
-
-fn game_after(deal_number: u32, keys: Str) -> Game {
-  var window = Window(new_game(deal_number))
-  _ = window.press(keys)
-  window.app.sitting.game
-}
-
 test "in deal 7, a swap at the first price makes the lot worth having, and is the boat's only one" {
   table = screen_after(new_game(7), "")
   expect table.contains("Worth 0 0 0 0 0") and table.contains("s swap +18 ?")
@@ -788,17 +670,7 @@ test "the board is shown in place of the rivals, and the keys list the best gain
   })
 }
 
-const offer = "· u take back"
 const nothing_to_take_back = "\nThere's nothing to take back.\n"
-
-const first_basket_row = 16
-
-// The rows that are in view in the panel of the player's baskets, squeezed. That panel begins where
-// its border meets that of their orders.
-fn basket_rows(screen: Str) -> List<Text> {
-  rows = screen.lines()[first_basket_row..].filter_map(row => row.cut_text("││").1)
-  rows.map(row => squeezed(row.replace("│", ""))).filter(row => not row.is_empty())
-}
 
 test "in deal 16, the Boribo is taken back, and placed again for good" {
   placed = screen_after(new_game(16), "b2")
@@ -955,12 +827,6 @@ test "at every turn of a game, taking back is offered just when u would work" {
   expect offers > 0
 }
 
-const home = "\x1b[H"
-const end = "\x1b[F"
-
-// The keys that choose the player's nth basket, counting from 1.
-fn choose(nth: Int) -> Text { home + down.repeat(nth - 1) }
-
 test "in deal 267, the chosen Boribo is still selected after two passes, and the stall gets it" {
   chosen = "b\r{choose(3)}"
   expect screen_after(new_game(267), chosen).contains("▸Boribo green 2 left order 3 in 2")
@@ -1033,14 +899,6 @@ fn keys_for(action: Action, game: Game) -> Text {
     :swap(at, slot) => "s{down.repeat(at)}{slot + 1}{escape}"
     :take_back => "u"
   }
-}
-
-// The row of the player's first basket that an order would take now, or else the top row.
-fn first_useful_row(game: Game) -> Size {
-  unrotted(game, player).find_where(basket => {
-    age = game.clock - basket.picked_at
-    game.hand(player).any(order => order.card.accepts(basket.variety, age))
-  }) else 0
 }
 
 // A plain model of which basket is marked after an action, if `marked` was before it.
