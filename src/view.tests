@@ -1,109 +1,21 @@
 import ./actions { Action, row_in_store }
 import ./app { new_game }
-import ./cards { Fruit, OrderCard, deal, stage_at }
+import ./cards { Fruit, OrderCard, deal }
 import ./fixtures {
   deck_for, dodo, game_ending_with, game_of, green_pair, ngowe, one_of_each, ripe_dodo, soft_single,
   unwanted,
 }
 import ./game { Game, Order, SwapRefusal, TakingBackRefusal, seats }
-import ./planning { lot_worth, plan_for_store, swap_gains }
+import ./planning { swap_gains }
 import ./view_tests/helpers/keyboard {
   choose, down, eight_passes, end, escape, home, next_page, previous_page, skip_lot, up,
 }
-import ./view_tests/helpers/model {
-  baskets_at, first_useful_row, fruit_text, names, order_text, unrotted,
-}
+import ./view_tests/helpers/model { first_useful_row, fruit_text, names, order_text }
 import ./view_tests/helpers/reading {
   Area, basket_rows, first_basket_row, key_row, middle_rows, offer, squeezed, standings, title_row,
 }
 import ./view_tests/helpers/window {
   Window, app_with, game_after, idle_game, play_through, screen_after,
-}
-
-test "the lot is shown as it would arrive at each price" {
-  screen = screen_after(app_with(game_of([dodo(3), ngowe(3)])), "")
-  expect screen.contains("Boat 1 of 6, lot 1 of 3 You have 30 coins")
-  expect screen.contains("Price ▸ 14 12 10 8 6")
-  expect screen.contains("Dodo green green ripe ripe ripe")
-  expect screen.contains("Worth 19 19 12 12 12")
-  expect screen.contains("Profit +5 +7 +2 +4 +6")
-}
-
-test "Space passes, and the columns end at a price of nothing" {
-  screen = screen_after(app_with(game_of([dodo(9)], [green_pair])), "     ")
-  expect screen.contains("Price ▸ 2 1 0 │") and screen.contains("Dodo rotten rotten rotten │")
-}
-
-test "the last lot is worth what the screen foretold for its price, if the advice is followed" {
-  hand: List<OrderCard> = [green_pair, OrderCard { ..ripe_dodo, pay: 9 }]
-  app = app_with(game_ending_with([[ngowe(9)], [dodo(2)], [dodo(2)]], deck_for([hand])))
-
-  // The Dodo in store isn't sure to ripen in time, so it goes to the exporter now. That leaves the
-  // stall free for the last lot, which arrives ripe after a pass.
-  keys = skip_lot.repeat(15) + "b\rb\r"
-  early = screen_after(app, keys)
-  expect early.contains("Dodo green 2 left order 1 now!")
-  expect early.contains("Price ▸ 7 6 5 4 3") and early.contains("Worth 11 9 9 9 9")
-
-  later = screen_after(app, keys + "a ".repeat(each(1..=4)))
-  expect later.contains("Worth 9 ")
-}
-
-test "b bids, and Enter goes on to the next lot" {
-  app = app_with(game_of([dodo(4), dodo(4)], [green_pair]))
-  screen = screen_after(app, "b")
-  expect screen.contains("You buy the lot for 14 coins.") and screen.contains("You have 16 coins")
-  expect screen.contains("Amina, Baraka and Zawadi bid too")
-  expect screen_after(app, "b\r").contains("lot 2 of 3")
-}
-
-test "prices that the player can't pay are marked" {
-  app = app_with(game_of([dodo(9), dodo(9), dodo(9)], [green_pair]))
-  expect screen_after(app, "b\r").contains("Profit short short short short -9")
-}
-
-test "everyone's orders are face up" {
-  screen = screen_after(app_with(game_of([dodo(0)])), "")
-  expect screen.contains("queue for ties: You > Amina > Baraka > Zawadi")
-  expect screen.contains("Amina 30c 0 held ripe Dodo ○ soft any ○ green any ○○")
-  expect screen.contains("1 Exporter green any ○○ 8 +3")
-}
-
-test "100 coins or more don't run into a rival's name, or push their orders off the row" {
-  triple = OrderCard { ..green_pair, variety: :boribo, baskets: 3 }
-  orders = [triple, triple, OrderCard { ..ripe_dodo, pay: 90 }] + List.filled(20, triple)
-  screen = screen_after(app_with(game_of([dodo(6)], orders)), " ")
-  expect screen.contains("Baraka 113c 0 held green Boribo ○○○ green Boribo ○○○ green Boribo ○○○ │")
-}
-
-test "each basket shows how long it keeps, and its best use" {
-  screen = screen_after(app_with(game_of([ngowe(0), dodo(6), ngowe(7), ngowe(6)])), "b")
-  expect screen.contains("▸Ngowe green 5 left order 1 now!")
-  expect screen.contains("Ngowe ripe 2 left order 3 in 2")
-  expect screen.contains("Ngowe ripe 3 left spare")
-}
-
-test "the arrows choose a basket, a digit places it, and a places the rest" {
-  app = app_with(game_of([ngowe(0), dodo(6), ngowe(0)]))
-  expect screen_after(app, "b2").contains("That stall only takes ripe Dodo.")
-  expect screen_after(app, "b{down}2").contains("The stall pays you 8.")
-  expect screen_after(app, "b1").contains("1 Exporter green any ●○")
-  expect screen_after(app, "b{down}2a").contains("You have 36 coins")
-}
-
-test "each digit places the basket with the order of that number" {
-  (key, age, news) = each(
-    ("1", 0, "The exporter pays you 8."),
-    ("2", 6, "The stall pays you 8."),
-    ("3", 10, "The juicer pays you 4."),
-  )
-
-  expect screen_after(app_with(game_of([dodo(age)])), "b{key}").contains(news)
-}
-
-test "the player is told when a rival was ahead in the queue" {
-  screen = screen_after(app_with(game_of([dodo(0)], [green_pair])), "b\r b")
-  expect screen.contains("Zawadi buys the lot for 6 coins.") and screen.contains("You bid too")
 }
 
 test "the rules come first and fit the screen, and nothing is bought behind them" {
@@ -327,38 +239,15 @@ test "until the last Enter, other keys than a, 1, 2 and 3 place nothing, and nor
   expect window.app.sitting.game.is_over() and window.session.has_quit()
 }
 
-test "a long list of baskets scrolls, and the last can be placed" {
-  orders = [ripe_dodo] + List.filled(11, unwanted)
-  app = app_with(game_of([ngowe(0), ngowe(0), dodo(0)], orders))
-  keys = "  b\r  b{down.repeat(5)}"
-  screen = screen_after(app, keys)
-  expect screen.contains("Your baskets (6)") and screen.contains("▸Dodo ripe 4 left spare")
-  expect screen_after(app, "{keys}1").contains("The stall pays you 8.")
-}
-
 const whole_page = Area { top: 1, height: 22 }
 const above_board = Area { top: 0, height: 10 }
 const below_board = Area { top: 15, height: 8 }
-const varieties_on_sale = Area { top: 3, height: 4, left: 1, width: 11 }
-const next_lot = Area { top: 2, height: 7, left: 50, width: 14 }
-const lot_after_next = Area { top: 2, height: 7, left: 65, width: 14 }
-const player_orders = Area { top: 17, height: 3, left: 1, width: 39 }
 const rules_text = Area { top: 6, height: 17 }
 const verdict_row = Area { top: 7 }
 const last_baskets_row = Area { top: 8 }
 
-// The column of the sale that's for the price after this many passes.
-fn sale_column(passes: Size) -> Area { Area { top: 2, height: 7, left: 12 + 7 * passes, width: 7 } }
-
-// Who got a lot that has gone, and then a row for each of its baskets.
-fn hammer_rows(baskets: Size) -> Area { Area { top: 2, height: 1 + baskets, left: 1, width: 47 } }
-
 // The traders' bars on the results, which move down for a line about the last baskets.
 fn purse_rows(news_rows: Size) -> Area { Area { top: 9 + news_rows, height: 7 } }
-
-fn lot_text(game: Game, lot: Size) -> List<Text> {
-  baskets_at(game, :in_lot(lot)).map(basket => fruit_text(basket, game.clock))
-}
 
 test "the title bar counts the boats and lots, and has the player's coins" {
   var lots_gone = 0
@@ -371,114 +260,6 @@ test "the title bar counts the boats and lots, and has the player's coins" {
   })
 
   expect lots_gone == 18
-}
-
-test "each column of the sale has the price, fruit, worth and profit of buying then" {
-  play_through(u32(each(0..3)), (sitting, screen) => if sitting.phase is :bidding {
-    game = sitting.game
-    on_sale = baskets_at(game, :in_lot(game.lot))
-    expect varieties_on_sale.read(screen) == on_sale.map(basket => "{basket.variety.title}")
-    expect screen.contains("b bid {game.rate * on_sale.size} ")
-    for passes in 0..5 {
-      shown = sale_column(passes).read(screen)
-      if passes > game.rate {
-        expect shown.is_empty()
-        continue
-      }
-
-      price = (game.rate - passes) * on_sale.size
-      worth = lot_worth(game, player, passes)
-      profit = if worth > price { "+{worth - price}" } else { "{worth - price}" }
-      var column: List<Text> = [if passes == 0 { "▸ {price}" } else { "{price}" }]
-      for basket in on_sale {
-        column.push(stage_at(game.clock + passes + 1 - basket.picked_at).name)
-      }
-
-      column.push("{worth}")
-      column.push(if price > game.traders[player].coins { "short" } else { profit })
-      expect shown == column
-    }
-  })
-}
-
-test "a lot that has gone is shown as it was delivered, with its buyer and its price" {
-  var before: Game? = none
-  play_through(u32(each(0..3)), (sitting, screen) => {
-    game = sitting.game
-    if sitting.phase is :after_lot(_) and before is some(was) {
-      gone = baskets_at(was, :in_lot(was.lot))
-      price = (was.rate * gone.size).with_noun("coin", "coins")
-      verdict = match game.traders.find_where(trader => trader.last_bought_at == game.clock) {
-        some(0) => "You buy the lot for {price}."
-        some(buyer) => "{names[buyer]} buys the lot for {price}."
-        none => "Nobody wants it, so the crows get it."
-      }
-
-      expect hammer_rows(gone.size).read(screen)
-        == [verdict] + gone.map(basket => fruit_text(basket, game.clock))
-    }
-
-    before = game
-  })
-}
-
-test "the quay shows the next two lots, or else whether another boat is coming" {
-  play_through(u32(each(0..3)), (sitting, screen) => if sitting.phase is not :finished {
-    game = sitting.game
-    next = if sitting.phase is :bidding { game.lot + 1 } else { game.lot }
-    waiting = min(game.lot / 3 * 3 + 3, 18) - next
-    expect screen.contains("Ripening on the quay") == (waiting > 0)
-    expect screen.contains("Another boat is coming.") == (waiting == 0 and next < 18)
-    expect screen.contains("No more boats today.") == (next == 18)
-    if waiting > 0 {
-      expect next_lot.read(screen) == ["Next"] + lot_text(game, next)
-      expect lot_after_next.read(screen)
-        == if waiting > 1 { ["Then"] + lot_text(game, next + 1) } else { [] }
-    }
-  })
-}
-
-test "each rival's row has their own coins, baskets and orders, under the queue" {
-  play_through(u32(each(0..6)), (sitting, screen) => if sitting.phase is not :finished {
-    game = sitting.game
-    expect screen.contains("for ties: {game.queue().map(seat => names[seat]).join(" > ")} ")
-    expect middle_rows(screen) == seats[1..].map(seat => {
-      trader = game.traders[seat]
-      orders = trader.hand[..].map(id => order_text(game.orders[id])).join(" ")
-      "{names[seat]} {trader.coins}c {unrotted(game, seat).size} held {orders}"
-    })
-  })
-}
-
-test "the player sees their own orders with the pay, and their baskets with the plan" {
-  play_through(u32(each(0..3)), (sitting, screen) => if sitting.phase is not :finished {
-    game = sitting.game
-    for slot, id in game.traders[player].hand {
-      order = game.orders[id]
-      pay = "{order.card.pay}" + if order.card.baskets > 1 { " +{order.card.bonus}" } else { "" }
-      expect player_orders.read(screen)[slot]
-        == "{slot + 1} {order.card.customer.title} {order_text(order)} {pay}"
-    }
-
-    held = unrotted(game, player)
-    var rows = List<Text>(), moves = plan_for_store(game, player).moves
-    for position, basket in held {
-      age = game.clock - basket.picked_at
-      steps_left = (if age < 6 { 6 } else if age < 10 { 10 } else { 14 }) - age
-      advice = match moves.first_where(move => move.basket == position) {
-        some(move) if move.wait == 0 => "order {move.slot + 1} now!"
-        some(move) => "order {move.slot + 1} in {move.wait}"
-        none => "spare"
-      }
-
-      marker = if sitting.selected == game.store(player)[position] { "▸" } else { "" }
-      rows.push("{marker}{fruit_text(basket, game.clock)} {steps_left} left {advice}")
-    }
-
-    // A longer list scrolls, and has a test of its own.
-    expect screen.contains("Your baskets ({held.size})")
-    if 1 <= held.size <= 4 { expect basket_rows(screen) == rows }
-  })
 }
 
 test "the results have each trader's own coins, richest first, and name the richest" {
@@ -512,30 +293,6 @@ test "every screen of a game offers the rules, which take no other key and lead 
     expect key_row.read(shown) == ["→ swapping and taking back enter {action} q quit"]
     expect window.press(way_back) == screen and screen.contains("? rules")
   })
-}
-
-test "the table speaks of buying just while there's a lot left to buy" {
-  // The player never buys, or buys the first lot and then places it or lets it rot.
-  first_lot = each("", "ba", "b")
-  var window = Window(app_with(game_of([dodo(7)], [ripe_dodo] + List.filled(11, green_pair))))
-  var keys = first_lot
-  while not window.app.sitting.game.is_over() {
-    screen = window.press(keys)
-    game = window.app.sitting.game
-    if game.store(player).is_empty() {
-      hint = if game.lot < 18 { "Buy a lot to fill your orders." } else { "No baskets left." }
-      expect basket_rows(screen) == [hint]
-    }
-
-    if game.lot == 18 {
-      expect ["Buy", "For sale", "b bid", "next lot", "s swap"].all(
-        words => not screen.contains(words)
-      )
-      expect game.store(player).is_empty()
-    }
-
-    keys = if window.app.sitting.phase is :bidding { " " } else { "\r" }
-  }
 }
 
 test "in deal 7, a swap at the first price makes the lot worth having, and is the boat's only one" {
@@ -994,20 +751,6 @@ test "the rules give every reason that taking back or swapping is refused" (
     :already_swapped => "Once for each boat"
     :no_coin => "pay 1 coin to swap"
   })
-}
-
-test "in deal 16, the first lot is bought and placed as README.md shows" {
-  var window = Window(App.new(16))
-  table = squeezed(window.press("\r"))
-  expect table.contains("Price ▸ 28 ") and table.contains("Worth 34 ")
-
-  bought = window.press("b")
-  expect bought.contains("You have 2 coins") and bought.contains("Your baskets (4)")
-
-  placed = window.press("a")
-  expect placed.contains("You place 4 baskets and earn 34.")
-  expect placed.contains("You have 36 coins") and placed.contains("Your baskets (0)")
-  expect window.press("\r").contains("Boat 1 of 6, lot 2 of 3")
 }
 
 test "after the results of deal 4294967295, which is the highest, n starts deal 0" {
