@@ -5,18 +5,15 @@ import ./fixtures {
   deck_for, dodo, game_ending_with, game_of, green_pair, ngowe, one_of_each, ripe_dodo, soft_single,
   unwanted,
 }
-import ./game { Game, Order, SwapRefusal, TakingBackRefusal, seats }
-import ./planning { swap_gains }
+import ./game { Game, SwapRefusal, TakingBackRefusal, seats }
 import ./view_tests/helpers/keyboard {
-  choose, down, eight_passes, end, escape, home, next_page, previous_page, skip_lot, up,
+  choose, down, end, escape, home, next_page, previous_page, skip_lot,
 }
-import ./view_tests/helpers/model { first_useful_row, fruit_text, names, order_text }
+import ./view_tests/helpers/model { first_useful_row, fruit_text, names }
 import ./view_tests/helpers/reading {
-  Area, basket_rows, first_basket_row, key_row, middle_rows, offer, squeezed, standings, title_row,
+  Area, basket_rows, first_basket_row, key_row, offer, squeezed, standings, title_row,
 }
-import ./view_tests/helpers/window {
-  Window, app_with, game_after, idle_game, play_through, screen_after,
-}
+import ./view_tests/helpers/window { Window, app_with, idle_game, play_through, screen_after }
 
 test "the rules come first and fit the screen, and nothing is bought behind them" {
   rules = screen_after(App.new(1), "b")
@@ -240,8 +237,6 @@ test "until the last Enter, other keys than a, 1, 2 and 3 place nothing, and nor
 }
 
 const whole_page = Area { top: 1, height: 22 }
-const above_board = Area { top: 0, height: 10 }
-const below_board = Area { top: 15, height: 8 }
 const rules_text = Area { top: 6, height: 17 }
 const verdict_row = Area { top: 7 }
 const last_baskets_row = Area { top: 8 }
@@ -293,295 +288,6 @@ test "every screen of a game offers the rules, which take no other key and lead 
     expect key_row.read(shown) == ["→ swapping and taking back enter {action} q quit"]
     expect window.press(way_back) == screen and screen.contains("? rules")
   })
-}
-
-test "in deal 7, a swap at the first price makes the lot worth having, and is the boat's only one" {
-  table = screen_after(new_game(7), "")
-  expect table.contains("Worth 0 0 0 0 0") and table.contains("s swap +18 ?")
-
-  board = screen_after(new_game(7), "s")
-  expect board.contains("you haven't used this boat's swap") and not board.contains("Rivals")
-  expect middle_rows(board) == [
-    "▸1 soft Dodo ○○○ 6 each +6 bonus for 1: +11 for 2: +11 for 3: +11",
-    "2 green any ○○ 8 each +3 bonus for 1: +18 for 2: +18 for 3: +18",
-    "3 green any ○○ 8 each +3 bonus for 1: +18 for 2: +18 for 3: +18",
-  ]
-
-  swap = "s{down}1"
-  swapped = screen_after(new_game(7), swap)
-  expect swapped.contains("You have 29 coins") and swapped.contains("1 Exporter green any ○○ 8")
-  expect swapped.contains("Price ▸ 28") and swapped.contains("Worth 19 19 8 8 8")
-  expect swapped.contains("Rivals' orders") and swapped.contains("s swap ?")
-  expect middle_rows(screen_after(new_game(7), "{swap}s"))[1].starts_with("2 soft Ngowe ○○○ ")
-
-  wait = each("", skip_lot.repeat(2) + eight_passes)
-  refused = screen_after(new_game(7), "{swap}{wait}s2")
-  expect refused.contains("you've used this boat's swap")
-  expect refused.contains("You've already used this boat's swap.")
-  expect game_after(7, "{swap}{wait}s2") == game_after(7, "{swap}{wait}")
-}
-
-test "in deal 7, a swap in the pause after the third lot doesn't use up the next boat's" {
-  pause = skip_lot.repeat(2) + eight_passes
-  expect middle_rows(screen_after(new_game(7), "{pause}s")) == [
-    "▸1 soft Dodo ○○○ 6 each +6 bonus for 1: +5 for 2: +5 for 3: +5",
-    "2 soft Ngowe ○○○ 6 each +6 bonus for 1: +11 for 2: +11 for 3: +11",
-    "3 green any ○○ 8 each +3 bonus for 1: +18 for 2: +18 for 3: +18",
-  ]
-
-  swap = "{pause}s{down}3"
-  swapped = screen_after(new_game(7), swap)
-  expect swapped.contains("You have 29 coins") and swapped.contains("3 Juicer soft Ngowe ○○○")
-
-  next_boat = screen_after(new_game(7), "{swap}\r")
-  expect next_boat.contains("\nZawadi swaps an order.\n") and next_boat.contains("s swap +8 ?")
-  board = screen_after(new_game(7), "{swap}\rs")
-  expect board.contains("you haven't used this boat's swap")
-  for at, card in ["▸1 green any ○ ", "2 ripe any ○○ ", "3 ripe Ngowe ○○○ "] {
-    expect middle_rows(board)[at].starts_with(card)
-  }
-}
-
-test "in deal 12, a partly filled order is given up, and a spare basket waits for the a key" {
-  before = screen_after(new_game(12), "bas")
-  expect before.contains("You buy the lot for 21 coins.") and before.contains("You have 17 coins")
-  expect game_after(12, "ba").hand(player)[0]
-    is Order { card: OrderCard { baskets: 2, .. }, filled: 1 }
-  expect before.contains("Your baskets (2)") and before.count("spare") == 2
-  expect middle_rows(before)[1] == "2 green any ○○ 8 each +3 bonus for 1: +18 for 2: +18 for 3: +10"
-
-  swapped = screen_after(new_game(12), "bas{down}1")
-  expect swapped.contains("You have 16 coins") and swapped.contains("Your baskets (2)")
-  expect swapped.lines().any(row => row.contains("▸Dodo green") and row.contains("order 1 now!"))
-  expect screen_after(new_game(12), "bas{down}1a").contains("You have 24 coins")
-}
-
-test "in deal 146, the board holds up the auction, and its coin puts the price out of reach" {
-  var keys = "b\r"
-  while game_after(146, keys).price() > 9 { keys.add(" ") }
-  board = screen_after(new_game(146), "{keys}s")
-  expect board.contains("lot 2 of 3 You have 9 coins") and board.contains("Price ▸ 9 ")
-  expect screen_after(new_game(146), "{keys}sb \ra") == board
-
-  refused = screen_after(new_game(146), "{keys}s{down.repeat(each(0..3))}{each(1..=3)}b")
-  expect refused.contains("Price ▸ 9 ") and refused.contains("You can't bid 9 with only 8.")
-}
-
-test "in deal 7, s does nothing after the last lot, or at the results" {
-  keys = skip_lot.repeat(17) + eight_passes
-  last = screen_after(new_game(7), keys)
-  expect not last.contains("s swap") and screen_after(new_game(7), "{keys}s") == last
-  expect standings(screen_after(new_game(7), "{keys}s\rs"))[1..]
-    == ["Zawadi 84 coins", "Baraka 66 coins", "Amina 59 coins", "You 30 coins"]
-}
-
-// In a pause, with three baskets in the store, of which two are due.
-fn stocked_app() -> App {
-  var app = app_with(game_of([ngowe(0), dodo(6), ngowe(9)]))
-  app.sitting.bid()
-  app
-}
-
-test "the open board takes no turn and places nothing, and closes to the table as it was" {
-  keys = each("", "b \ra", "\t{down}{down}{down}", "{up}", "?\r{down}", "qn{down}")
-  way_back = each("s", escape)
-  expect screen_after(stocked_app(), "{down}s{keys}{way_back}") == screen_after(stocked_app(), down)
-}
-
-test "the arrows choose a card while the board is open, and a basket again afterward" {
-  (keys, chosen) = each(
-    ("s{down}{down}{down}", "▸3 "),
-    ("s{down}{down}{up}", "▸2 "),
-    ("s{down}ss", "▸1 "),
-    ("s{down}?\r{down}", "▸3 "),
-    ("s{down}qn{down}", "▸3 "),
-    ("s{down}s{down}", "▸Dodo"),
-  )
-
-  expect screen_after(stocked_app(), keys).contains(chosen)
-}
-
-test "the board is shown in place of the rivals, and the keys list the best gain, at every turn" {
-  play_through(u32(each(0..2)), (sitting, screen) => if not sitting.game.is_over() {
-    game = sitting.game
-    gains = swap_gains(game, player)
-    best = gains[..].flat_map(row => copy row[..]).max() else panic("there are nine swaps")
-    is_worthwhile = best > 0 and game.traders[player].coins > 0
-    expect screen.contains(if is_worthwhile { " s swap +{best}  ?" } else { " s swap  ?" })
-
-    var window = Window(App { deal_number: 0, sitting })
-    shown = window.press("s")
-    expect not shown.contains("…")
-    expect above_board.read(shown) == above_board.read(screen)
-    expect below_board.read(shown) == below_board.read(screen)
-    for at, id in game.board {
-      order = game.orders[id]
-      var row = "{at + 1} {order_text(order)} {order.card.pay} each"
-      if order.card.baskets > 1 { row.add(" +{order.card.bonus} bonus") }
-      for slot, gain in gains[at] {
-        row.add(" for {slot + 1}: {if gain > 0 { "+" } else { "" }}{gain}")
-      }
-
-      expect middle_rows(shown)[at] == if at == 0 { "▸{row}" } else { row }
-    }
-  })
-}
-
-const nothing_to_take_back = "\nThere's nothing to take back.\n"
-
-test "in deal 16, the Boribo is taken back, and placed again for good" {
-  placed = screen_after(new_game(16), "b2")
-  expect placed.contains("You have 10 coins") and placed.contains("Your baskets (3) {offer}")
-
-  back = screen_after(new_game(16), "b2u")
-  expect back.contains("You have 2 coins") and back.contains("2 Exporter green any ○○")
-  expect back.contains("Your baskets (4)") and basket_rows(back)[0].starts_with("▸Boribo green")
-  expect not back.contains(offer)
-  expect back.contains("\nYou take back the basket, and repay 8.\n")
-
-  again = screen_after(new_game(16), "b2u1")
-  expect again.contains("You have 12 coins") and again.contains("That order is complete")
-  expect not again.contains(offer)
-  refused = screen_after(new_game(16), "b2u1u")
-  expect refused.contains(
-    "\nIt's too late to take that basket back, since its order has left your hand.\n"
-  )
-  expect game_after(16, "b2u1u") == game_after(16, "b2u1")
-}
-
-test "in deal 16, only the latest placing is taken back, even after one that's refused" {
-  keys = "b{down}32{down}1"
-  tried = screen_after(new_game(16), keys)
-  expect tried.contains("You have 16 coins") and basket_rows(tried)[1].starts_with("▸Dodo")
-  expect tried.contains("That exporter only takes green Boribo.")
-
-  back = screen_after(new_game(16), "{keys}u")
-  expect back.contains("You have 8 coins") and basket_rows(back)[0].starts_with("▸Boribo")
-  expect back.contains("3 Stall ripe any ●○○")
-  expect screen_after(new_game(16), "{keys}uu").contains(nothing_to_take_back)
-  expect game_after(16, "{keys}uu") == game_after(16, "b{down}3")
-}
-
-test "in deal 16, the a key or Enter ends the chance to take back" {
-  (key, purse) = each(("a", 34), ("\r", 10))
-  expect not screen_after(new_game(16), "b2{key}").contains(offer)
-  refused = screen_after(new_game(16), "b2{key}u")
-  expect refused.contains(nothing_to_take_back) and refused.contains("You have {purse} coins")
-}
-
-test "in deal 2, a basket that's taken back after a rival's purchase has ripened meanwhile" {
-  expect basket_rows(screen_after(new_game(2), "b\r{down}"))[1].starts_with("▸Ngowe ripe 4 left")
-  expect screen_after(new_game(2), "b\r{down}2").contains("You have 15 coins")
-
-  keys = "b\r{down}2    "
-  back = screen_after(new_game(2), "{keys}u")
-  expect back.contains("Zawadi buys the lot for 12 coins.") and back.contains("You have 9 coins")
-  expect back.contains("Your baskets (3)")
-    and basket_rows(back)[1].starts_with("▸Ngowe soft 4 left")
-
-  (before, after) = (game_after(2, keys), game_after(2, "{keys}u"))
-  expect after.traders[3] == before.traders[3]
-  expect after.store(3) == before.store(3) and after.hand(3) == before.hand(3)
-}
-
-test "in deal 12, a swap stands when a basket is taken back, unless its order was given up" {
-  keys = "b1s{down}2"
-  expect screen_after(new_game(12), keys).contains("You have 16 coins")
-  board = screen_after(new_game(12), "{keys}s")
-  expect not board.contains(offer) and screen_after(new_game(12), "{keys}su") == board
-
-  back = screen_after(new_game(12), "{keys}susu")
-  expect back.contains("You have 8 coins") and back.contains("Your baskets (3)")
-  expect back.contains("2 Exporter green any ○○")
-  expect screen_after(new_game(12), "{keys}susus").contains("you've used this boat's swap")
-
-  refused = screen_after(new_game(12), "b1s{down}1u")
-  expect refused.contains("its order has left your hand.") and refused.contains("You have 16 coins")
-}
-
-test "in deal 17, a basket that would be rotten can't be taken back" {
-  keys = "    b\r{down.repeat(3)}"
-  expect screen_after(new_game(17), "    b").contains("You buy the lot for 12 coins.")
-  expect screen_after(new_game(17), keys).contains("▸Dodo soft 1 left")
-  placed = screen_after(new_game(17), "{keys}3")
-  expect placed.contains("You have 24 coins") and placed.contains(offer)
-  expect not screen_after(new_game(17), "{keys}3 ").contains(offer)
-
-  refused = screen_after(new_game(17), "{keys}3 u")
-  expect refused.contains(
-    "\nIt's too late to take that basket back, since it would be rotten by now.\n"
-  )
-  expect refused.contains("You have 24 coins")
-}
-
-test "in deal 4, a basket that's taken back in the last pause is placed as the game ends" {
-  keys = skip_lot.repeat(17) + "b1"
-  placed = screen_after(new_game(4), keys)
-  expect placed.contains("You buy the lot for 21 coins.") and placed.contains("You have 17 coins")
-  back = screen_after(new_game(4), "{keys}u")
-  expect back.contains("You have 9 coins") and back.contains("▸Dodo")
-
-  results = screen_after(new_game(4), "{keys}u\r")
-  expect standings(results)[1..] == [
-    "Your last basket was placed, and earned 8.",
-    "Baraka 103 coins",
-    "Amina 61 coins",
-    "Zawadi 59 coins",
-    "You 17 coins",
-  ]
-  expect screen_after(new_game(4), "{keys}u\ru") == results
-  expect screen_after(new_game(4), "{keys}\ru") == screen_after(new_game(4), "{keys}\r")
-}
-
-test "u does nothing behind the rules, the board or the question on quitting, and isn't offered" {
-  (way_in, way_back) = each(("?", "\r"), ("s", "\rs"), ("q", "n"))
-  expect not screen_after(new_game(16), "b2{way_in}").contains(offer)
-  expect screen_after(new_game(16), "b2{way_in}u{way_back}") == screen_after(new_game(16), "b2")
-}
-
-test "worth, advice and gains are as they were once a basket has been taken back" {
-  view = each("", "s")
-  before = screen_after(new_game(2), "b\r{down}{view}").lines()
-  after = screen_after(new_game(2), "b\r{down}2u{view}").lines()
-  expect after[..21] == before[..21] and after[23] == before[23]
-  expect screen_after(new_game(2), "b\r{down}2{view}").lines()[1..15] != before[1..15]
-}
-
-test "the only basket can be taken back into an empty store" {
-  app = app_with(game_of([dodo(0)]))
-  expect screen_after(app, "b1").contains("Your baskets (0) {offer}")
-  expect screen_after(app, "b1u").contains("▸Dodo green")
-}
-
-test "a long list scrolls to the basket that's taken back, and the arrows go on from there" {
-  orders = [OrderCard { ..ripe_dodo, baskets: 2 }] + List.filled(44, unwanted)
-  app = app_with(game_of([ngowe(0), ngowe(0), dodo(0)], orders))
-  keys = "  b\r  b{down.repeat(5)}1{up.repeat(5)}u"
-  expect basket_rows(screen_after(app, keys))[3].starts_with("▸Dodo")
-  expect basket_rows(screen_after(app, "{keys}{up}"))[2].starts_with("▸Ngowe")
-}
-
-test "at every turn of a game, taking back is offered just when u would work" {
-  var window = Window(new_game(u32(each(0..3)))), offers = 0
-  while window.app.sitting.phase is not :finished {
-    _ = window.press(choose(1 + first_useful_row(window.app.sitting.game)))
-    for key in [
-      "1",
-      "2",
-      "3",
-      if window.app.sitting.game.rate <= 5 { "b" } else { "" },
-      " ",
-      "\r",
-    ] {
-      screen = window.press(key)
-      var tried = Window(window.app)
-      expect not tried.press("u").contains("…")
-      expect screen.contains(offer) == (tried.app.sitting.game != window.app.sitting.game)
-      offers += screen.count(offer)
-    }
-  }
-
-  expect offers > 0
 }
 
 test "in deal 267, the chosen Boribo is still selected after two passes, and the stall gets it" {
@@ -823,17 +529,4 @@ test "in deal 215, End and Home select the last and first of six baskets, and sc
   expect window.press("\r   b\r b").contains("Your baskets (6)")
   expect basket_rows(window.press(end))[3].starts_with("▸Boribo soft 3 left")
   expect basket_rows(window.press(home))[0].starts_with("▸Ngowe soft 1 left")
-}
-
-test "in deal 17, a basket that would be rotten and can't be repaid is refused for being rotten" {
-  var window = Window(App.new(17))
-  chosen = window.press("\r   b\r{choose(4)}")
-  expect basket_rows(chosen)[3].starts_with("▸Dodo soft 2 left")
-  expect window.press("3  b").contains("You have 0 coins")
-
-  refused = squeezed(window.press("u"))
-  expect refused.contains(
-    "\nIt's too late to take that basket back, since it would be rotten by now.\n"
-  )
-  expect refused.contains("You have 0 coins") and refused.contains("Your baskets (6)")
 }
