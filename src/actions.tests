@@ -1,6 +1,6 @@
 // What a player can do, for the tests that draw their play at random.
-import ./game { BoardSlot, Game, Slot }
-import ./sitting { Sitting, player }
+import ./game { BoardSlot, Game, Slot, player }
+import ./sitting { Sitting }
 
 pub type Action =
   | bid

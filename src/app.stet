@@ -1,8 +1,8 @@
 // All that the program remembers between keys: the game, and which screen is showing.
 import ./cards { deal }
-import ./game { BoardSlot, Game }
+import ./game { BoardSlot, Game, player }
 import ./pages { RulesPage }
-import ./sitting { Sitting, player }
+import ./sitting { Sitting }
 
 pub data App {
   deal_number: u32,

@@ -18,6 +18,9 @@ pub type Rate = Int where 0 <= it <= opening_rate
 
 pub const seats: [Seat; seat_count] = [0, 1, 2, 3]
 
+// The seat of the person who plays. The computer traders have the others.
+pub const player: Seat = 0
+
 // A basket is in one place at a time. A lot that nobody wanted stays `in_lot` for good.
 pub type Place = in_lot(Size) | in_store(Seat) | in_order(Size)
 

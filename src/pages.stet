@@ -2,9 +2,10 @@
 import extra/term_ui as ui
 import extra/tui { Run, Style }
 import ./cards { Customer, Stage, boat_count }
-import ./game { Game, seats, swap_cost }
+import ./game { Game, player, seats, swap_cost }
 import ./look { bold, chip, coins, faint, line, listed, run }
-import ./sitting { Sitting, name_of, player }
+import ./news { name_of }
+import ./sitting { Sitting }
 
 const quay_scene = [
   `          |\.                          |\.               __ _.--._ __         `,

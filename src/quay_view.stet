@@ -2,10 +2,11 @@
 import extra/term_ui as ui
 import extra/tui { Run, Style }
 import ./cards { Fruit, lot_count, max_lot_size, stage_at }
-import ./game { Game }
+import ./game { Game, player }
 import ./look { bold, chip, coins, faint, good, line, plain, run, signed }
+import ./news { name_of }
 import ./planning { lot_worth }
-import ./sitting { Hammer, Sitting, name_of, player }
+import ./sitting { Hammer, Sitting }
 
 const prices_shown = 5
 const label_width = 10

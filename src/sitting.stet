@@ -1,15 +1,14 @@
-// One game as the player meets it: what they can do, how the rivals answer, and what they're told.
+// One game as the player meets it: what they can do, and how the rivals answer.
 part proofs/sitting
 
-import ./cards { Fruit, stage_at }
-import ./game { BoardSlot, Game, Outcome, Seat, Slot, is_taken_back, keeps_placings, swap_cost }
+import ./cards { Fruit }
+import ./game { BoardSlot, Game, Outcome, Seat, Slot, is_taken_back, keeps_placings, player }
+import ./news
 import ./planning { has_nothing_due, place_due_baskets }
 import ./planning_spec {
   hand_of, holds, holds_wanted_basket, leaves_alone, only_changes, worth_on_delivery,
 }
 import ./rivals { Rival }
-
-pub const player: Seat = 0
 
 // How a lot's auction ended. `fruit` is as it was when it left the quay.
 pub data Hammer { outcome: Outcome, bidders: List<Seat>, fruit: List<Fruit> }
@@ -79,11 +78,7 @@ pub fn Sitting.new(game: Game) -> Sitting {
 
   claim result.last_placed is none
 
-  Sitting { game, news: "The first boat is in. Karibu!" }
-}
-
-pub fn name_of(seat: Seat) -> Str {
-  Rival.all.first_where(rival => rival.seat == seat)?.title else "You"
+  Sitting { game, news: news.first_boat }
 }
 
 pub fn Sitting.bid(edit self) { @call(player_bids: true) }
@@ -148,27 +143,17 @@ fn Sitting.call(edit self, player_bids: Bool) {
 
   before = @game
   outcome = @game.call(bidders) catch refusal {
-    @news = match refusal {
-      :too_few_coins => "You can't bid {@game.price()} with only {@game.traders[player].coins}."
-      :auction_over => panic("the bidding went on after the last lot")
-    }
-
+    @news = news.bid_refused(refusal, @game)
     return
   }
 
   earnings = place_for_rivals(edit @game)
   @selected = kept_selection(@game, @selected)
-  if outcome is :price_fell {
-    @news = "Everyone passes. The price falls to {@game.price()}, and the fruit ripens."
-  } else {
+  @news = news.call_played(before, @game, outcome, earnings)
+  if outcome is not :price_fell {
     fruit = before.fruit_in_lot(before.lot).map(basket => basket.after(1))
     @phase = :after_lot(Hammer { outcome, bidders, fruit })
-    @news = ""
   }
-
-  rotted = before.store(player).count(id => stage_at(@game.age(id)) == :rotten)
-  if rotted > 0 { @add_news("{rotted} of your baskets rotted.") }
-  for (rival, earned) in earnings { @add_news("{rival.title} earns {earned}.") }
 }
 
 // Places the baskets that are due for each rival, and returns those who earned something by it.
@@ -198,8 +183,6 @@ fn place_for_rivals(edit game: Game) -> List<(Rival, Int)> {
   earnings
 }
 
-fn Sitting.add_news(edit self, sentence: Str) { @news = "{@news} {sentence}".trim() }
-
 // Goes on to the next lot, and lets the rivals swap. After the last, it places the player's
 // baskets and ends the game.
 pub fn Sitting.go_on(edit self) {
@@ -227,18 +210,14 @@ pub fn Sitting.go_on(edit self) {
     @game.open_lot()
     swaps = swap_for_rivals(edit @game)
     @phase = :bidding
-    @news = swaps.map(((seat, earned)) => swap_news(seat, earned)).join(" ")
+    @news = news.rivals_swapped(swaps)
     return
   }
 
   (placed, earned) = place_for_player(edit @game)
   @selected = kept_selection(@game, @selected)
   @phase = :finished
-  @news = match placed {
-    0 => ""
-    1 => "Your last basket was placed, and earned {earned}."
-    else => "Your last {placed} baskets were placed, and earned {earned}."
-  }
+  @news = news.placed_last(placed, earned)
 }
 
 // Gives each rival a turn at the board, and returns those who swapped and what they then earned.
@@ -265,10 +244,6 @@ fn swap_for_rivals(edit game: Game) -> List<(Seat, Int)> {
   }
 
   swaps
-}
-
-fn swap_news(seat: Seat, earned: Int) -> Text {
-  "{name_of(seat)} swaps an order" + if earned > 0 { " and earns {earned}." } else { "." }
 }
 
 // Places the baskets that are due for the player, and returns how many and what they earned.
@@ -322,27 +297,19 @@ pub fn Sitting.place_selected(edit self, slot: Slot) {
 
   if @phase is :finished { return }
   id = @selected else {
-    @news = "You have no basket to place."
+    @news = news.nothing_to_place
     return
   }
 
   order = @game.hand(player)[slot]
-  card = order.card
-  customer = card.customer.name
   earned = @game.place(player, id, slot) catch refusal {
-    variety = card.variety?.title else "mangoes"
-    @news = match refusal {
-      :not_wanted => "That {customer} only takes {card.customer.wants.name} {variety}."
-      :not_in_store => panic("the selected basket isn't in the store")
-    }
-
+    @news = news.placing_refused(refusal, order.card)
     return
   }
 
   @last_placed = id
   @selected = first_useful_basket(@game)
-  @news = "The {customer} pays you {earned}."
-  if order.filled + 1 == card.baskets { @add_news("That order is complete, and you draw another.") }
+  @news = news.placed_by_hand(order, earned)
 }
 
 // Places the player's baskets as a computer trader would.
@@ -358,12 +325,12 @@ pub fn Sitting.place_all(edit self) {
   if @phase is :finished { return }
   (placed, earned) = place_for_player(edit @game)
   if placed == 0 {
-    @news = "No basket is best placed now."
+    @news = news.nothing_due
     return
   }
 
   @last_placed = none
-  @news = "You place {placed.with_noun("basket", "baskets")} and earn {earned}."
+  @news = news.placed_all(placed, earned)
   @selected = first_useful_basket(@game)
 }
 
@@ -386,23 +353,18 @@ pub fn Sitting.take_back(edit self) {
 
   if @phase is :finished { return }
   id = @last_placed else {
-    @news = "There's nothing to take back."
+    @news = news.nothing_to_take_back
     return
   }
 
   repaid = @game.take_back(player, id) catch refusal {
-    @news = match refusal {
-      :not_in_hand => "It's too late to take that basket back, since its order has left your hand."
-      :rotten => "It's too late to take that basket back, since it would be rotten by now."
-      :cannot_repay(pay) => "You can't repay {pay} with only {@game.traders[player].coins}."
-    }
-
+    @news = news.taking_back_refused(refusal, @game)
     return
   }
 
   @last_placed = none
   @selected = id
-  @news = "You take back the basket, and repay {repaid}."
+  @news = news.taken_back(repaid)
 }
 
 // Gives up the order in `slot` for the board's card at `at`. Returns false if that's refused.
@@ -422,16 +384,11 @@ pub fn Sitting.swap(edit self, at: BoardSlot, slot: Slot) -> Bool {
   }
 
   @game.swap(player, at, slot) catch refusal {
-    @news = match refusal {
-      :already_swapped => "You've already used this boat's swap."
-      :no_coin => "A swap costs {swap_cost} coin, and you have none."
-      :auction_over => "There's no swapping after the last lot."
-    }
-
+    @news = news.swap_refused(refusal)
     return false
   }
 
-  @news = "You pay {swap_cost} coin and swap order {slot + 1}."
+  @news = news.swapped(slot)
   @selected = first_useful_basket(@game)
   true
 }

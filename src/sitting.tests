@@ -4,6 +4,7 @@ import ./fixtures {
   deck_for, dodo, game_ending_with, game_of, green_pair, ngowe, one_of_each, ripe_dodo, unwanted,
 }
 import ./game { Rate, seats, starting_coins }
+import ./news { name_of }
 import ./planning { Swap, best_swap, lot_worth, plan_for_store, swap_gains }
 
 // The player holds an order of each kind, and neither the rivals nor the boards want anything.

@@ -2,11 +2,12 @@
 import extra/term_ui as ui
 import ./app { App }
 import ./cards { boat_count, lots_per_boat }
+import ./game { player }
 import ./keys { Hints }
 import ./look { banner, bold, coins, faint, line, run }
 import ./pages
 import ./quay_view
-import ./sitting { Sitting, player }
+import ./sitting { Sitting }
 import ./traders_view
 
 const screen_columns = 80

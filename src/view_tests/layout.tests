@@ -1,6 +1,6 @@
 // What every screen shares: the title bar, and the size of the window.
 import /src/app { App, new_game }
-import /src/sitting { player }
+import /src/game { player }
 import ./helpers/reading { first_basket_row, offer, title_row }
 import ./helpers/window { Window, idle_game, play_through }
 

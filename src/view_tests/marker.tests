@@ -2,8 +2,8 @@
 import /src/actions { Action, row_in_store }
 import /src/app { App, new_game }
 import /src/fixtures { dodo, game_of, ngowe, unwanted }
-import /src/game { Game }
-import /src/sitting { Sitting, player }
+import /src/game { Game, player }
+import /src/sitting { Sitting }
 import ./helpers/keyboard { choose, down, end, escape, home }
 import ./helpers/model { first_useful_row, fruit_text }
 import ./helpers/reading { basket_rows, first_basket_row }

@@ -2,9 +2,8 @@
 import /src/app { App }
 import /src/cards { OrderCard }
 import /src/fixtures { dodo, game_of, green_pair, ngowe, ripe_dodo, unwanted }
-import /src/game { seats }
+import /src/game { player, seats }
 import /src/planning { plan_for_store }
-import /src/sitting { player }
 import ./helpers/keyboard { down }
 import ./helpers/model { fruit_text, names, order_text, unrotted }
 import ./helpers/reading { Area, basket_rows, middle_rows, squeezed }

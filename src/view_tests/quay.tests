@@ -1,9 +1,8 @@
 // The top of the table: the lot that's for sale, how its auction ended, and the lots that wait.
 import /src/cards { OrderCard, stage_at }
 import /src/fixtures { deck_for, dodo, game_ending_with, game_of, green_pair, ngowe, ripe_dodo }
-import /src/game { Game }
+import /src/game { Game, player }
 import /src/planning { lot_worth }
-import /src/sitting { player }
 import ./helpers/keyboard { skip_lot }
 import ./helpers/model { baskets_at, fruit_text, names }
 import ./helpers/reading { Area }

@@ -1,6 +1,6 @@
 // The q key and its question, and other detours that leave the game as it was.
 import /src/app { App, new_game }
-import /src/sitting { player }
+import /src/game { player }
 import ./helpers/keyboard { down, escape }
 import ./helpers/window { Window, idle_game, screen_after }
 

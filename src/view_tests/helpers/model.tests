@@ -1,7 +1,6 @@
 // A plain model of what the screen should say about a game. Keep it apart from the panels' code.
 import /src/cards { stage_at }
-import /src/game { Basket, Game, Order, Place, Seat }
-import /src/sitting { player }
+import /src/game { Basket, Game, Order, Place, Seat, player }
 
 pub const names = ["You", "Amina", "Baraka", "Zawadi"]
 

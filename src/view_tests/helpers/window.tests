@@ -3,8 +3,8 @@ import extra/term_ui as ui
 import extra/tui
 import /src/app { App, new_game }
 import /src/fixtures { dodo, game_of, green_pair }
-import /src/game { Game }
-import /src/sitting { Sitting, player }
+import /src/game { Game, player }
+import /src/sitting { Sitting }
 import /src/view { show }
 import ./reading { squeezed }
 
