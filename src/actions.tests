@@ -23,7 +23,9 @@ pub fn act(edit sitting: Sitting, action: Action) {
     :bid => sitting.bid()
     :pass => sitting.pass()
     :go_on => sitting.go_on()
-    :choose(row) => if row_in_store(sitting.game, row) is some(at) { sitting.select(at) }
+    :choose(row) => if row_in_store(sitting.game, row) is some(at) {
+      sitting.select(sitting.game.store(player)[at])
+    }
     :place(slot) => sitting.place_selected(slot)
     :place_all => sitting.place_all()
     :swap(at, slot) => _ = sitting.swap(at, slot)

@@ -9,6 +9,7 @@ import ./planning_spec {
   hand_of, holds, holds_wanted_basket, leaves_alone, only_changes, worth_on_delivery,
 }
 import ./rivals { Rival }
+import ./selection { first_useful_basket, is_selection, kept_selection }
 
 // How a lot's auction ended. `fruit` is as it was when it left the quay.
 pub data Hammer { outcome: Outcome, bidders: List<Seat>, fruit: List<Fruit> }
@@ -62,15 +63,6 @@ pub type Sitting {
   claim every method except [select] {
     if @game == (old self).game { @selected == (old self).selected }
   }
-
-// Whether `selected` is one of the player's baskets, or is none because they have none.
-spec fn is_selection(game: Game, selected: Size?) -> Bool {
-  if selected is some(id) {
-    holds(game, player, id)
-  } else {
-    every id: Size { not holds(game, player, id) }
-  }
-}
 
 pub fn Sitting.new(game: Game) -> Sitting {
   proved require game.lot == 0
@@ -253,30 +245,10 @@ fn place_for_player(edit game: Game) -> (Int, Int) {
   (held - game.store(player).size, earned)
 }
 
-// Selects the basket at this position in the player's store.
-pub fn Sitting.select(edit self, position: Size) {
-  require position < @game.store(player).size
+pub fn Sitting.select(edit self, id: Size) {
+  proved require holds(@game, player, id)
 
-  @selected = @game.store(player)[position]
-}
-
-// The player's first basket that an order would take now, or else their first of all.
-fn first_useful_basket(game: Game) -> Size? {
-  claim is_selection(game, result)
-
-  hand = game.hand(player)
-  store = game.store(player)
-  position = store.find_where(id => {
-    fruit = game.fruit(id)
-    hand.any(order => order.card.accepts(fruit.variety, fruit.age))
-  }) else 0
-
-  store.get(position)
-}
-
-// The same basket if the player still holds it, or else their first useful one.
-fn kept_selection(game: Game, selected: Size?) -> Size? {
-  if selected is some(id) and game.store(player).has(id) { id } else { first_useful_basket(game) }
+  @selected = id
 }
 
 pub fn Sitting.place_selected(edit self, slot: Slot) {
@@ -380,7 +352,7 @@ pub fn Sitting.swap(edit self, at: BoardSlot, slot: Slot) -> Bool {
       and @game.traders[player].coins == was.game.traders[player].coins - 1
       and @game.has_swapped(player)
   } else {
-    @game == was.game and @selected == was.selected
+    @game == was.game
   }
 
   @game.swap(player, at, slot) catch refusal {

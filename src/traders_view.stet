@@ -100,31 +100,32 @@ fn orders_panel(game: Game) {
 }
 
 fn store_panel(edit app: App) {
+  held = app.sitting.game.store(player).size
   offer = if app.offers_take_back() { " · u take back" } else { "" }
   takes_focus = app.screen() is :table
-  edit sitting = app.sitting
-  store = sitting.game.store(player)
-  held = store.map(id => sitting.game.fruit(id))
-  moves = plan_for_store(sitting.game, player).moves
-  ui.panel("Your baskets ({held.size}){offer}", width: :fill, () => {
-    if held.is_empty() {
-      hint = if sitting.game.is_over() {
-        "No baskets left."
-      } else {
-        "Buy a lot to fill your orders."
-      }
-
-      return ui.label(" {hint}", style: faint)
-    }
-
-    marked = store.find_where(id => sitting.selected == id) else panic("no basket is selected")
-    chosen = ui.list("store", held.size, marked, takes_focus, position => {
-      move = moves.first_where(planned => planned.basket == position)
-      basket_row(held[position], move, is_selected: position == marked)
-    })
-
-    sitting.select(chosen)
+  ui.panel("Your baskets ({held}){offer}", width: :fill, () => {
+    edit sitting = app.sitting
+    selected = sitting.selected else return empty_store(sitting.game)
+    if basket_list(sitting.game, selected, takes_focus) is some(id) { sitting.select(id) }
   })
+}
+
+fn empty_store(game: Game) {
+  hint = if game.is_over() { "No baskets left." } else { "Buy a lot to fill your orders." }
+  ui.label(" {hint}", style: faint)
+}
+
+// Returns the id of another basket, if a key or the mouse has just moved to one.
+fn basket_list(game: Game, selected: Size, takes_focus: Bool) -> Size? {
+  store = game.store(player)
+  moves = plan_for_store(game, player).moves
+  row = store.find(selected) else panic("the selected basket isn't in the store")
+  new_row = ui.list("store", store.size, row, takes_focus, at => {
+    move = moves.first_where(planned => planned.basket == at)
+    basket_row(game.fruit(store[at]), move, is_selected: at == row)
+  })
+
+  if new_row != row { store[new_row] } else { none }
 }
 
 fn basket_row(fruit: Fruit, move: Move?, is_selected: Bool) {
