@@ -5,11 +5,13 @@ import ./cards { Fruit }
 import ./game { BoardSlot, Game, Outcome, Seat, Slot, is_taken_back, keeps_placings, player }
 import ./news
 import ./planning { has_nothing_due, place_due_baskets }
-import ./planning_spec {
-  hand_of, holds, holds_wanted_basket, leaves_alone, only_changes, worth_on_delivery,
-}
+import ./planning_spec { holds, holds_wanted_basket, leaves_alone, only_changes }
 import ./rivals { Rival }
 import ./selection { first_useful_basket, is_selection, kept_selection }
+import ./sitting_spec {
+  charges_only_for_buying, follows_queue, keeps_players_orders, no_rival_overpays,
+  no_useful_lot_is_lost, takes_turn,
+}
 
 // How a lot's auction ended. `fruit` is as it was when it left the quay.
 pub data Hammer { outcome: Outcome, bidders: List<Seat>, fruit: List<Fruit> }
@@ -76,58 +78,22 @@ pub fn Sitting.new(game: Game) -> Sitting {
 pub fn Sitting.bid(edit self) { @call(player_bids: true) }
 pub fn Sitting.pass(edit self) { @call(player_bids: false) }
 
+// Plays one call of the price, at which the rivals bid or pass too.
 fn Sitting.call(edit self, player_bids: Bool) {
   spec was = old self
 
   // A turn is played just when bidding is open, and the player passes or can cover their bid.
   claim if was.phase is :bidding and (not player_bids or was.game.can_afford(player)) {
-    @game.clock == was.game.clock + 1
-      and (@phase is :bidding) == (@game.lot == was.game.lot)
-      and @phase is not :finished
-      and (not player_bids or (@phase is :after_lot(hammer) and hammer.bidders.has(player)))
+    takes_turn(was, self, player_bids)
+      and follows_queue(was, self, player_bids, rivals.bidders(was.game))
   } else {
     @game == was.game and @phase == was.phase
   }
 
-  // The player's coins change only when they buy, and nothing is placed for them.
-  claim @game.traders[player].hand == was.game.traders[player].hand
-  claim hand_of(@game, player) == hand_of(was.game, player)
-  claim if was.phase is :bidding
-      and @phase is :after_lot(hammer)
-      and hammer.outcome is :sold(buyer, price)
-      and buyer == player {
-    player_bids
-      and price == was.game.price()
-      and @game.traders[player].coins == was.game.traders[player].coins - price
-  } else {
-    @game.traders[player].coins == was.game.traders[player].coins
-  }
-
-  // Nobody jumps the queue: each bid counts, and a lot is sold at the price that was called.
-  claim if was.phase is :bidding and (not player_bids or was.game.can_afford(player)) {
-    every seat: Seat {
-      if (seat == player and player_bids) or rivals.bidders(was.game).has(seat) {
-        @phase is :after_lot(hammer)
-          and hammer.outcome is :sold(buyer, price)
-          and price == was.game.price()
-          and (was.game.traders[buyer].last_bought_at, buyer)
-            <= (was.game.traders[seat].last_bought_at, seat)
-      }
-    }
-  }
-
-  // A rival pays less for a lot than it adds to the orders that they can still fill.
-  claim if was.phase is :bidding
-      and @phase is :after_lot(hammer)
-      and hammer.outcome is :sold(buyer, price)
-      and buyer != player {
-    price < worth_on_delivery(was.game, buyer)
-  }
-
-  // Nor do they just refuse everything: a lot is only thrown out if it would add nothing for them.
-  claim if was.phase is :bidding and @phase is :after_lot(hammer) and hammer.outcome is :unsold {
-    every seat: Seat { seat == player or worth_on_delivery(was.game, seat) == 0 }
-  }
+  claim keeps_players_orders(was, self)
+  claim charges_only_for_buying(was, self, player_bids)
+  claim no_rival_overpays(was, self)
+  claim no_useful_lot_is_lost(was, self)
 
   if @phase is not :bidding { return }
   var bidders = rivals.bidders(@game)
@@ -148,35 +114,7 @@ fn Sitting.call(edit self, player_bids: Bool) {
   }
 }
 
-// Places the baskets that are due for each rival, and returns those who earned something by it.
-fn place_for_rivals(edit game: Game) -> List<(Rival, Int)> {
-  claim every seat: Seat { seat == player or has_nothing_due(game, seat) }
-  claim every seat: Seat {
-    if game.is_over() and seat != player { not holds_wanted_basket(game, seat) }
-  }
-
-  claim leaves_alone(old game, game, player) and game.boat == (old game).boat
-  claim keeps_placings((old game).baskets, game.baskets)
-
-  var earnings = List<(Rival, Int)>()
-  for at, rival in Rival.all {
-    invariant every seat: Seat {
-      if 1 <= seat <= at { has_nothing_due(game, seat) }
-    }
-
-    invariant every seat: Seat {
-      if game.is_over() and 1 <= seat <= at { not holds_wanted_basket(game, seat) }
-    }
-
-    earned = place_due_baskets(edit game, rival.seat)
-    if earned > 0 { earnings.push((rival, earned)) }
-  }
-
-  earnings
-}
-
-// Goes on to the next lot, and lets the rivals swap. After the last, it places the player's
-// baskets and ends the game.
+// Ends the pause after a lot, by opening the next one or ending the game.
 pub fn Sitting.go_on(edit self) {
   spec was = old self
 
@@ -198,51 +136,28 @@ pub fn Sitting.go_on(edit self) {
 
   if @phase is not :after_lot(_) { return }
   @last_placed = none
-  if not @game.is_over() {
-    @game.open_lot()
-    swaps = swap_for_rivals(edit @game)
-    @phase = :bidding
-    @news = news.rivals_swapped(swaps)
-    return
-  }
+  if @game.is_over() { @end_game() } else { @open_next_lot() }
+}
+
+fn Sitting.open_next_lot(edit self) {
+  proved require @phase is :after_lot(_) and not @game.is_over()
+
+  @game.open_lot()
+  swaps = swap_for_rivals(edit @game)
+  @phase = :bidding
+  @news = news.rivals_swapped(swaps)
+}
+
+fn Sitting.end_game(edit self) {
+  proved require @phase is :after_lot(_) and @game.is_over() and @last_placed is none
 
   (placed, earned) = place_for_player(edit @game)
+
+  // The selected basket may have just been placed. The results don't show the selection, but the
+  // type promises that it's always a basket that the player holds.
   @selected = kept_selection(@game, @selected)
   @phase = :finished
   @news = news.placed_last(placed, earned)
-}
-
-// Gives each rival a turn at the board, and returns those who swapped and what they then earned.
-fn swap_for_rivals(edit game: Game) -> List<(Seat, Int)> {
-  proved require every seat: Seat { seat == player or has_nothing_due(game, seat) }
-
-  claim every seat: Seat { seat == player or has_nothing_due(game, seat) }
-  claim leaves_alone(old game, game, player) and game.boat == (old game).boat
-  claim keeps_placings((old game).baskets, game.baskets)
-
-  var swaps = List<(Seat, Int)>()
-  for seat in game.queue() {
-    invariant every other: Seat { other == player or has_nothing_due(game, other) }
-    invariant leaves_alone(old game, game, player) and game.boat == (old game).boat
-    invariant keeps_placings((old game).baskets, game.baskets)
-
-    if seat == player { continue }
-    swap = rivals.chosen_swap(game, seat) else continue
-    game.swap(seat, swap.at, swap.slot) catch refusal {
-      panic("a rival's swap was refused: {refusal}")
-    }
-
-    swaps.push((seat, place_due_baskets(edit game, seat)))
-  }
-
-  swaps
-}
-
-// Places the baskets that are due for the player, and returns how many and what they earned.
-fn place_for_player(edit game: Game) -> (Int, Int) {
-  held = game.store(player).size
-  earned = place_due_baskets(edit game, player)
-  (held - game.store(player).size, earned)
 }
 
 pub fn Sitting.select(edit self, id: Size) {
@@ -363,4 +278,72 @@ pub fn Sitting.swap(edit self, at: BoardSlot, slot: Slot) -> Bool {
   @news = news.swapped(slot)
   @selected = first_useful_basket(@game)
   true
+}
+
+// Places the baskets that are due for each rival, and returns those who earned something by it.
+fn place_for_rivals(edit game: Game) -> List<(Rival, Int)> {
+  claim every seat: Seat { seat == player or has_nothing_due(game, seat) }
+  claim every seat: Seat {
+    if game.is_over() and seat != player { not holds_wanted_basket(game, seat) }
+  }
+
+  claim leaves_alone(old game, game, player) and game.boat == (old game).boat
+  claim keeps_placings((old game).baskets, game.baskets)
+
+  var earnings = List<(Rival, Int)>()
+  for at, rival in Rival.all {
+    invariant every seat: Seat {
+      if 1 <= seat <= at { has_nothing_due(game, seat) }
+    }
+
+    invariant every seat: Seat {
+      if game.is_over() and 1 <= seat <= at { not holds_wanted_basket(game, seat) }
+    }
+
+    earned = place_due_baskets(edit game, rival.seat)
+    if earned > 0 { earnings.push((rival, earned)) }
+  }
+
+  earnings
+}
+
+// Gives each rival a turn at the board, and returns those who swapped and what they then earned.
+fn swap_for_rivals(edit game: Game) -> List<(Seat, Int)> {
+  proved require every seat: Seat { seat == player or has_nothing_due(game, seat) }
+
+  claim every seat: Seat { seat == player or has_nothing_due(game, seat) }
+  claim leaves_alone(old game, game, player) and game.boat == (old game).boat
+  claim keeps_placings((old game).baskets, game.baskets)
+
+  var swaps = List<(Seat, Int)>()
+  for seat in game.queue() {
+    invariant every other: Seat { other == player or has_nothing_due(game, other) }
+    invariant leaves_alone(old game, game, player) and game.boat == (old game).boat
+    invariant keeps_placings((old game).baskets, game.baskets)
+
+    if seat == player { continue }
+    swap = rivals.chosen_swap(game, seat) else continue
+    game.swap(seat, swap.at, swap.slot) catch refusal {
+      panic("a rival's swap was refused: {refusal}")
+    }
+
+    swaps.push((seat, place_due_baskets(edit game, seat)))
+  }
+
+  swaps
+}
+
+// Places the baskets that are due for the player, and returns how many and what they earned.
+fn place_for_player(edit game: Game) -> (Int, Int) {
+  held = game.store(player).size
+  earned = place_due_baskets(edit game, player)
+  (held - game.store(player).size, earned)
+}
+
+// The game once the player has placed all that's due. Only claims use this, to say that the a key
+// and the last Enter place alike.
+fn all_placed(game: Game) -> Game {
+  var placed = copy game
+  _ = place_due_baskets(edit placed, player)
+  placed
 }

@@ -16,13 +16,6 @@ pub fn ends_the_same_after_placing(sitting: Sitting) -> Bool {
   hasty.game == careful.game
 }
 
-// The game once the player has placed all that's due.
-fn all_placed(game: Game) -> Game {
-  var placed = copy game
-  _ = place_due_baskets(edit placed, player)
-  placed
-}
-
 // Placing the selected basket and taking it straight back leaves the game and the selection as they
 // were, unless that basket completes its order.
 pub fn taking_back_undoes_placing(sitting: Sitting, slot: Slot) -> Bool {
