@@ -7,9 +7,9 @@ import ./game {
   BoardSlot, Game, Order, Seat, Slot, board_size, hand_size, keeps_placings, swap_cost,
 }
 import ./planning_spec {
-  added_by, can_follow, could_take, earnings, filled_after, follows_plan, fruit_at, hand_of,
-  held_by, holds_wanted_basket, is_useless_on_delivery, keeps_to_plan, kept_after, most_by_placing,
-  most_coins, most_coins_from, on_sale, only_changes, worth_on_delivery,
+  added_by, can_follow, could_take, earnings, filled_after, follows_plan, hand_of, held_by,
+  held_fruit, held_fruit_at, holds_wanted_basket, is_useless_on_delivery, keeps_to_plan, kept_after,
+  most_by_placing, most_coins, most_coins_from, on_sale, only_changes, worth_on_delivery,
 }
 
 // Place the basket at position `basket` with the order in `slot`, `wait` steps from now.
@@ -87,14 +87,14 @@ fn best_plan(baskets: [Fruit], hand: [Order], steps_left: Size) -> Plan {
 fn sure_steps_left(game: Game) -> Size { lot_count - game.lot }
 
 fn fruit_in_store(game: Game, seat: Seat) -> List<Fruit> {
-  claim result == held_by(game, seat).map(basket => fruit_at(basket, game.clock))
+  claim result == held_fruit(game, seat)
 
   game.store(seat).map(id => game.fruit(id))
 }
 
 // The best use of what a trader holds. A move's `basket` is a position in `game.store(seat)`.
 pub fn plan_for_store(game: Game, seat: Seat) -> Plan {
-  spec held = held_by(game, seat).map(basket => fruit_at(basket, game.clock))
+  spec held = held_fruit(game, seat)
   claim result.coins == most_coins(held, hand_of(game, seat), 18 - game.lot)
   claim result.coins == earnings(result.moves, hand_of(game, seat))
   claim can_follow(result.moves, held, hand_of(game, seat), 18 - game.lot)
@@ -104,11 +104,7 @@ pub fn plan_for_store(game: Game, seat: Seat) -> Plan {
 
 // Whether the plan for a trader's store has no basket to place at this step.
 pub spec fn has_nothing_due(game: Game, seat: Seat) -> Bool {
-  plan_waits(
-    held_by(game, seat).map(basket => fruit_at(basket, game.clock)),
-    hand_of(game, seat),
-    18 - game.lot,
-  )
+  plan_waits(held_fruit(game, seat), hand_of(game, seat), 18 - game.lot)
 }
 
 spec fn plan_waits(baskets: [Fruit], hand: [Order], steps: Size) -> Bool {
@@ -120,7 +116,7 @@ spec fn plan_waits(baskets: [Fruit], hand: [Order], steps: Size) -> Bool {
 
 // The moves that the plan for a trader's store calls for at this step.
 fn moves_due(game: Game, seat: Seat) -> List<Move> {
-  spec held = held_by(game, seat).map(basket => fruit_at(basket, game.clock))
+  spec held = held_fruit(game, seat)
   spec hand = hand_of(game, seat)
   claim any moves: List<Move> {
     can_follow(moves, held, hand, 18 - game.lot)
@@ -180,7 +176,7 @@ fn holding_on_delivery(held: [Fruit], hand: [Order], passes: Size, steps_left: S
 pub fn lot_worth(game: Game, seat: Seat, passes: Size = 0) -> Int {
   require not game.is_over()
 
-  spec held = held_by(game, seat).map(basket => fruit_at(basket, game.clock))
+  spec held = held_fruit(game, seat)
   spec holding = holding_on_delivery(held, hand_of(game, seat), passes, 18 - game.lot)
   claim result == added_by(game, game.clock + passes + 1, holding.fruit, holding.hand)
   claim if passes == 0 and has_nothing_due(game, seat) { result == worth_on_delivery(game, seat) }
@@ -190,7 +186,7 @@ pub fn lot_worth(game: Game, seat: Seat, passes: Size = 0) -> Int {
   claim result >= 0
   claim if is_useless_on_delivery(game, seat, passes) { result == 0 }
 
-  prove kept_after(held, []) == held_by(game, seat).map(basket => fruit_at(basket, game.clock + 1))
+  prove kept_after(held, []) == held_fruit_at(game, seat, game.clock + 1)
   worth_to(game, fruit_in_store(game, seat), game.hand(seat), passes)
 }
 
@@ -260,7 +256,7 @@ pub fn swap_gains(game: Game, seat: Seat) -> Gains {
 // Whether the swap raises the trader's outlook by this much, after its coin.
 spec fn is_gain(game: Game, seat: Seat, at: BoardSlot, slot: Slot, gain: Int) -> Bool {
   opaque
-  held = held_by(game, seat).map(basket => fruit_at(basket, game.clock))
+  held = held_fruit(game, seat)
   hand = hand_of(game, seat)
   if outlook(game, held, hand) returns before {
     if outlook(game, held, hand.with_item_at(slot, game.orders[game.board[at]])) returns after {

@@ -112,6 +112,14 @@ pub spec fn holds(game: Game, seat: Seat, id: Size) -> Bool {
     and game.clock - basket.picked_at < 14
 }
 
+// The fruit in a trader's baskets, as it will be at this step of the clock.
+pub spec fn held_fruit_at(game: Game, seat: Seat, clock: Int) -> [Fruit] {
+  held_by(game, seat).map(basket => fruit_at(basket, clock))
+}
+
+// The same, as it is now.
+pub spec fn held_fruit(game: Game, seat: Seat) -> [Fruit] { held_fruit_at(game, seat, game.clock) }
+
 pub spec fn hand_of(game: Game, seat: Seat) -> [Order] {
   hand = game.traders[seat].hand
   [game.orders[hand[0]], game.orders[hand[1]], game.orders[hand[2]]]
@@ -175,8 +183,7 @@ pub spec fn added_by(game: Game, delivered_at: Int, kept: [Fruit], hand: [Order]
 
 // What it adds for a trader who buys it now and places nothing first. Delivery takes a step.
 pub spec fn worth_on_delivery(game: Game, seat: Seat) -> Int {
-  kept = held_by(game, seat).map(basket => fruit_at(basket, game.clock + 1))
-  added_by(game, game.clock + 1, kept, hand_of(game, seat))
+  added_by(game, game.clock + 1, held_fruit_at(game, seat, game.clock + 1), hand_of(game, seat))
 }
 
 // Whether none of a trader's orders would take any of the lot, from its delivery to the last lot.
