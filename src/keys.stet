@@ -2,9 +2,9 @@
 // aren't here, since the lists in traders_view take them.
 import extra/term_ui as ui
 import ./app { App }
+import ./gains { best_swap }
 import ./game { BoardSlot, Game, hand_size, player }
 import ./pages { RulesPage }
-import ./planning { best_swap }
 import ./sitting { Sitting }
 
 const order_keys: [Char; hand_size] = ['1', '2', '3']

@@ -3,9 +3,7 @@
 part proofs/planning
 
 import ./cards { Fruit, OrderCard, lot_count }
-import ./game {
-  BoardSlot, Game, Order, Seat, Slot, board_size, hand_size, keeps_placings, swap_cost,
-}
+import ./game { Game, Order, Seat, Slot, hand_size, keeps_placings }
 import ./planning_spec {
   added_by, can_follow, could_take, earnings, filled_after, follows_plan, hand_of, held_by,
   held_fruit, held_fruit_at, holds_wanted_basket, is_useless_on_delivery, keeps_to_plan, kept_after,
@@ -38,7 +36,7 @@ type BestPlans = Map<List<Size>, Plan>
 
 // A bonus can make it right to give a basket to an order that pays less for it, so a greedy choice
 // won't do. This keeps the best plan for each way that the orders can be part filled.
-fn best_plan(baskets: [Fruit], hand: [Order], steps_left: Size) -> Plan {
+pub fn best_plan(baskets: [Fruit], hand: [Order], steps_left: Size) -> Plan {
   require hand.size == hand_size
 
   // No way of sharing out the baskets earns more, and the moves really do earn this.
@@ -84,9 +82,9 @@ fn best_plan(baskets: [Fruit], hand: [Order], steps_left: Size) -> Plan {
 }
 
 // Every lot takes at least a step, so a plan can count on this many, however the others bid.
-fn sure_steps_left(game: Game) -> Size { lot_count - game.lot }
+pub fn sure_steps_left(game: Game) -> Size { lot_count - game.lot }
 
-fn fruit_in_store(game: Game, seat: Seat) -> List<Fruit> {
+pub fn fruit_in_store(game: Game, seat: Seat) -> List<Fruit> {
   claim result == held_fruit(game, seat)
 
   game.store(seat).map(id => game.fruit(id))
@@ -152,7 +150,12 @@ fn Holding.after_step(self, steps_left: Size) -> Holding {
 
 // What a trader would have when the lot arrives, if it's sold after this many passes. Until then
 // they can't count on the lot or on the passes, so at each step they follow that step's plan.
-fn holding_on_delivery(held: [Fruit], hand: [Order], passes: Size, steps_left: Size) -> Holding {
+pub fn holding_on_delivery(
+  held: [Fruit],
+  hand: [Order],
+  passes: Size,
+  steps_left: Size,
+) -> Holding {
   require hand.size == hand_size
 
   claim keeps_to_plan(held, hand, result, passes + 1, steps_left)
@@ -191,7 +194,7 @@ pub fn lot_worth(game: Game, seat: Seat, passes: Size = 0) -> Int {
 }
 
 // The same for a trader with this fruit and these orders.
-fn worth_to(game: Game, held: [Fruit], orders: [Order], passes: Size) -> Int {
+pub fn worth_to(game: Game, held: [Fruit], orders: [Order], passes: Size) -> Int {
   require not game.is_over() and orders.size == hand_size
 
   spec holding = holding_on_delivery(held, orders, passes, 18 - game.lot)
@@ -211,84 +214,6 @@ fn worth_to(game: Game, held: [Fruit], orders: [Order], passes: Size) -> Int {
   prove bought == on_sale(game, game.clock + passes + 1)
   proof more_never_pays_less(kept, bought, cards, hand.map(order => order.filled), steps_left)
   best_plan(kept + bought, hand, steps_left).coins - best_plan(kept, hand, steps_left).coins
-}
-
-// The sum that a swap is meant to raise: what these orders would pay for this fruit, and the worth
-// of the lot at the price now called.
-fn outlook(game: Game, held: [Fruit], hand: [Order]) -> Int {
-  require not game.is_over() and hand.size == hand_size
-
-  spec holding = holding_on_delivery(held, hand, 0, 18 - game.lot)
-  claim result
-    == most_coins(held, hand, 18 - game.lot)
-      + added_by(game, game.clock + 1, holding.fruit, holding.hand)
-
-  best_plan(held, hand, sure_steps_left(game)).coins + worth_to(game, held, hand, 0)
-}
-
-// A gain for each card on the board, against each order in the hand.
-pub type Gains = [[Int; hand_size]; board_size]
-
-// How much each swap would raise a trader's outlook, less its cost, whether or not they may swap.
-pub fn swap_gains(game: Game, seat: Seat) -> Gains {
-  require not game.is_over()
-
-  claim every at: BoardSlot, slot: Slot { is_gain(game, seat, at, slot, result[at][slot]) }
-
-  held = fruit_in_store(game, seat)
-  hand = game.hand(seat)
-  before = outlook(game, held, hand)
-  var gains: Gains = [[0; hand_size]; board_size]
-  for at in 0..board_size {
-    for slot in 0..hand_size {
-      invariant every row in 0..at, each: Slot { is_gain(game, seat, row, each, gains[row][each]) }
-      invariant every done in 0..slot { is_gain(game, seat, at, done, gains[at][done]) }
-
-      var swapped = copy hand
-      swapped[slot] = Order { card: game.board_card(at) }
-      gains[at][slot] = outlook(game, held, swapped) - before - swap_cost
-    }
-  }
-
-  gains
-}
-
-// Whether the swap raises the trader's outlook by this much, after its coin.
-spec fn is_gain(game: Game, seat: Seat, at: BoardSlot, slot: Slot, gain: Int) -> Bool {
-  opaque
-  held = held_fruit(game, seat)
-  hand = hand_of(game, seat)
-  if outlook(game, held, hand) returns before {
-    if outlook(game, held, hand.with_item_at(slot, game.orders[game.board[at]])) returns after {
-      gain == after - before - 1
-    }
-  }
-}
-
-// Give up the order in `slot` for the board's card at `at`.
-pub data Swap { at: BoardSlot, slot: Slot, gain: Int }
-
-// The swap of greatest gain, if the trader may swap. Ties go to the lowest board number, and then
-// to the lowest order number.
-pub fn best_swap(game: Game, seat: Seat) -> Swap? {
-  claim (result is not none) == game.may_swap(seat)
-  claim if result is some(best) {
-    gains = swap_gains(game, seat)
-    best.gain == gains[best.at][best.slot] and every at: BoardSlot, slot: Slot {
-      (-best.gain, best.at, best.slot) <= (-gains[at][slot], at, slot)
-    }
-  }
-
-  if not game.may_swap(seat) { return none }
-  gains = swap_gains(game, seat)
-  var best = Swap { at: 0, slot: 0, gain: gains[0][0] }
-  for at in 0..board_size {
-    for slot, gain in gains[at] {
-      if gain > best.gain { best = Swap { at, slot, gain } }
-    }
-  }
-
-  best
 }
 
 fn hand_after(hand: [Order], made: [Move]) -> List<Order> {

@@ -1,6 +1,7 @@
 // The computer traders. They see only what's face up, and never the player's call.
+import ./gains { Swap, best_swap }
 import ./game { Game, Seat, seats }
-import ./planning { Swap, best_swap, has_nothing_due, lot_worth }
+import ./planning { has_nothing_due, lot_worth }
 import ./planning_spec { worth_on_delivery }
 
 // `margin` is the percentage of a lot's worth that the trader hopes to keep. One who watches the

@@ -3,9 +3,10 @@ import ./cards { Lot, OrderCard, deal }
 import ./fixtures {
   deck_for, dodo, game_ending_with, game_of, green_pair, ngowe, one_of_each, ripe_dodo, unwanted,
 }
+import ./gains { Swap, best_swap, swap_gains }
 import ./game { Rate, seats, starting_coins }
 import ./news { name_of }
-import ./planning { Swap, best_swap, lot_worth, plan_for_store, swap_gains }
+import ./planning { lot_worth, plan_for_store }
 
 // The player holds an order of each kind, and neither the rivals nor the boards want anything.
 fn alone_with(lot: Lot) -> Sitting { Sitting.new(game_of(lot, deck_for([one_of_each]))) }

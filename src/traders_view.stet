@@ -3,10 +3,11 @@ import extra/term_ui as ui
 import extra/tui { Run }
 import ./app { App }
 import ./cards { Fruit, OrderCard, Stage, stage_at }
+import ./gains { swap_gains }
 import ./game { BoardSlot, Game, Order, board_size, player }
 import ./look { bold, chip, faint, good, line, run, signed }
 import ./news { name_of }
-import ./planning { Move, plan_for_store, swap_gains }
+import ./planning { Move, plan_for_store }
 import ./rivals { Rival }
 
 pub fn show(edit app: App) {

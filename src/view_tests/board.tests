@@ -2,8 +2,8 @@
 import /src/app { App, new_game }
 import /src/cards { OrderCard }
 import /src/fixtures { dodo, game_of, ngowe }
+import /src/gains { swap_gains }
 import /src/game { Order, player }
-import /src/planning { swap_gains }
 import ./helpers/keyboard { down, eight_passes, escape, skip_lot, up }
 import ./helpers/model { order_text }
 import ./helpers/reading { Area, middle_rows, standings }
