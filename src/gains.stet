@@ -4,11 +4,9 @@ part proofs/gains
 
 import ./cards { Fruit }
 import ./game { BoardSlot, Game, Order, Seat, Slot, board_size, hand_size, swap_cost }
-import ./planning {
-  best_plan, fruit_in_store, holding_on_delivery, lot_worth, plan_for_store, sure_steps_left,
-  worth_to,
-}
+import ./planning { best_plan, fruit_in_store, plan_for_store, sure_steps_left }
 import ./planning_spec { added_by, hand_of, held_fruit, most_coins }
+import ./worth { holding_on_delivery, lot_worth, worth_to }
 
 // The sum that a swap is meant to raise: what these orders would pay for this fruit, and the worth
 // of the lot at the price now called.

@@ -2,7 +2,8 @@
 // in README.md, and shares no code with the planner, so that one slip can't change both.
 import ./cards { Fruit, OrderCard }
 import ./game { Basket, Game, Order, Seat }
-import ./planning { Holding, Move }
+import ./planning { Move }
+import ./worth { Holding }
 
 // Whether the customer would take this fruit now, or at some time in the next `steps` steps.
 pub spec fn could_take(card: OrderCard, fruit: Fruit, steps: Int) -> Bool {

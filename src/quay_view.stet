@@ -5,8 +5,8 @@ import ./cards { Fruit, lot_count, max_lot_size, stage_at }
 import ./game { Game, player }
 import ./look { bold, chip, coins, faint, good, line, plain, run, signed }
 import ./news { name_of }
-import ./planning { lot_worth }
 import ./sitting { Hammer, Sitting }
+import ./worth { lot_worth }
 
 const prices_shown = 5
 const label_width = 10

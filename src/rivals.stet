@@ -1,8 +1,9 @@
 // The computer traders. They see only what's face up, and never the player's call.
 import ./gains { Swap, best_swap }
 import ./game { Game, Seat, seats }
-import ./planning { has_nothing_due, lot_worth }
+import ./planning { has_nothing_due }
 import ./planning_spec { worth_on_delivery }
+import ./worth { lot_worth }
 
 // `margin` is the percentage of a lot's worth that the trader hopes to keep. One who watches the
 // table gives that up when somebody else looks ready to bid.

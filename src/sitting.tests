@@ -6,7 +6,8 @@ import ./fixtures {
 import ./gains { Swap, best_swap, swap_gains }
 import ./game { Rate, seats, starting_coins }
 import ./news { name_of }
-import ./planning { lot_worth, plan_for_store }
+import ./planning { plan_for_store }
+import ./worth { lot_worth }
 
 // The player holds an order of each kind, and neither the rivals nor the boards want anything.
 fn alone_with(lot: Lot) -> Sitting { Sitting.new(game_of(lot, deck_for([one_of_each]))) }

@@ -94,40 +94,6 @@ proof fn stays_sound(search: Search, plan: Plan, filled: [Size], move: Move, lon
   prove baskets[move.basket..][1..] == baskets[move.basket + 1..]
 }
 
-// More baskets never lower what the orders will pay, and only raise it if an order could take one.
-proof fn more_never_pays_less(
-  held: [Fruit],
-  more: [Fruit],
-  cards: [OrderCard],
-  filled: [Int],
-  steps: Int,
-) {
-  decreases held.size + more.size
-
-  spec without = most_coins_from(held, cards, filled, steps)
-  claim most_coins_from(held + more, cards, filled, steps) >= without
-  claim if every fruit in more, card in cards { not could_take(card, fruit, steps) } {
-    most_coins_from(held + more, cards, filled, steps) == without
-  }
-
-  if held.size > 0 {
-    more_never_pays_less(held[1..], more, cards, filled, steps)
-    if filled.size > 0 {
-      more_never_pays_less(held[1..], more, cards, filled.with_item_at(0, filled[0] + 1), steps)
-    }
-
-    if filled.size > 1 {
-      more_never_pays_less(held[1..], more, cards, filled.with_item_at(1, filled[1] + 1), steps)
-    }
-
-    if filled.size > 2 {
-      more_never_pays_less(held[1..], more, cards, filled.with_item_at(2, filled[2] + 1), steps)
-    }
-  } else if more.size > 0 {
-    more_never_pays_less(held, more[1..], cards, filled, steps)
-  }
-}
-
 // With no time left, the orders still pay something if one that has room would take a basket.
 proof fn wanted_basket_pays(held: [Fruit], cards: [OrderCard], filled: [Int]) {
   require cards.size == 3 and filled.size == 3

@@ -2,7 +2,7 @@
 import /src/cards { OrderCard, stage_at }
 import /src/fixtures { deck_for, dodo, game_ending_with, game_of, green_pair, ngowe, ripe_dodo }
 import /src/game { Game, player }
-import /src/planning { lot_worth }
+import /src/worth { lot_worth }
 import ./helpers/keyboard { skip_lot }
 import ./helpers/model { baskets_at, fruit_text, names }
 import ./helpers/reading { Area }
