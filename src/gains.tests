@@ -1,6 +1,6 @@
 import ./cards { Lot, OrderCard, deal }
 import ./fixtures { dodo, game_of, green_pair, ngowe, pass, ripe_dodo, soft_single, unwanted }
-import ./planning { place_due_baskets }
+import ./placing { place_due_baskets }
 
 // Seat 0 holds `hand`, and these cards are on the board.
 fn game_with_board(lot: Lot, hand: [OrderCard; 3], board: [OrderCard; 3]) -> Game {

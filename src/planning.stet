@@ -1,12 +1,12 @@
-// What fruit is worth to a trader: the most that their open orders will pay for it. The computer
-// traders bid and swap by this, and the screen shows the player the same figures.
+// The best plan for a trader's baskets, which is the way of sharing them among the orders in hand
+// that pays the most. The advice on the screen, a lot's worth and a swap's gain all come from it.
 part proofs/planning
 
 import ./cards { Fruit, OrderCard, lot_count }
-import ./game { Game, Order, Seat, Slot, hand_size, keeps_placings }
+import ./game { Game, Order, Seat, Slot, hand_size }
 import ./planning_spec {
-  can_follow, could_take, earnings, hand_of, held_by, held_fruit, holds_wanted_basket,
-  most_by_placing, most_coins, most_coins_from, only_changes,
+  can_follow, could_take, earnings, hand_of, held_fruit, most_by_placing, most_coins,
+  most_coins_from,
 }
 
 // Place the basket at position `basket` with the order in `slot`, `wait` steps from now.
@@ -99,62 +99,10 @@ pub fn plan_for_store(game: Game, seat: Seat) -> Plan {
   best_plan(fruit_in_store(game, seat), game.hand(seat), sure_steps_left(game))
 }
 
-// Whether the plan for a trader's store has no basket to place at this step.
-pub spec fn has_nothing_due(game: Game, seat: Seat) -> Bool {
-  plan_waits(held_fruit(game, seat), hand_of(game, seat), 18 - game.lot)
-}
-
+// Whether the best plan has no basket to place at this step.
 pub spec fn plan_waits(baskets: [Fruit], hand: [Order], steps: Size) -> Bool {
   opaque
   if best_plan(baskets, hand, steps) returns plan {
     every move in plan.moves { move.wait > 0 }
   }
-}
-
-// The moves that the plan for a trader's store calls for at this step.
-fn moves_due(game: Game, seat: Seat) -> List<Move> {
-  spec held = held_fruit(game, seat)
-  spec hand = hand_of(game, seat)
-  claim any moves: List<Move> {
-    can_follow(moves, held, hand, 18 - game.lot)
-      and earnings(moves, hand) == most_coins(held, hand, 18 - game.lot)
-      and result == moves.filter(move => move.wait == 0)
-  }
-
-  claim result.is_empty() == has_nothing_due(game, seat)
-
-  // After the last lot, there's nothing to keep a basket back for.
-  claim if game.is_over() and result.is_empty() { not holds_wanted_basket(game, seat) }
-
-  proof wanted_basket_pays(held, hand.map(order => order.card), hand.map(order => order.filled))
-  plan_for_store(game, seat).moves.filter(move => move.wait == 0)
-}
-
-// Places each basket that the best plan would place now, and returns what they earned. It plans
-// again after each, since a completed order brings a new one.
-pub fn place_due_baskets(edit game: Game, seat: Seat) -> Int {
-  claim has_nothing_due(game, seat)
-  claim if has_nothing_due(old game, seat) { game == old game }
-  claim if game.is_over() { not holds_wanted_basket(game, seat) }
-  claim game.traders[seat].coins == (old game).traders[seat].coins + result and result >= 0
-  claim only_changes(old game, game, seat) and keeps_placings((old game).baskets, game.baskets)
-  claim game == old game or held_by(game, seat).size < held_by(old game, seat).size
-
-  var earned = 0
-  while moves_due(game, seat).first() is some(move) {
-    invariant only_changes(old game, game, seat)
-    invariant keeps_placings((old game).baskets, game.baskets)
-    invariant game == old game or held_by(game, seat).size < held_by(old game, seat).size
-
-    spec before = game
-    id = game.store(seat)[move.basket]
-    earned += game.place(seat, id, move.slot) catch refusal {
-      panic("a planned move was refused: {refusal}")
-    }
-
-    prove game.baskets == before.baskets.with_item_at(id, game.baskets[id])
-    prove held_by(game, seat).size == held_by(before, seat).size - 1
-  }
-
-  earned
 }

@@ -1,7 +1,7 @@
 // The computer traders. They see only what's face up, and never the player's call.
 import ./gains { Swap, best_swap }
 import ./game { Game, Seat, seats }
-import ./planning { has_nothing_due }
+import ./placing { has_nothing_due }
 import ./planning_spec { worth_on_delivery }
 import ./worth { lot_worth }
 

@@ -3,7 +3,7 @@ import ./fixtures {
   deck_for, dodo, game_ending_with, game_of, green_pair, ngowe, pass, ripe_dodo, soft_single,
   unwanted,
 }
-import ./planning { place_due_baskets }
+import ./placing { place_due_baskets }
 
 fn first_price_bid(rival: Rival, take game: Game) -> Size? {
   while game.lot == 0 {

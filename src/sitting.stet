@@ -4,7 +4,7 @@ part proofs/sitting
 import ./cards { Fruit }
 import ./game { BoardSlot, Game, Outcome, Seat, Slot, is_taken_back, keeps_placings, player }
 import ./news
-import ./planning { has_nothing_due, place_due_baskets }
+import ./placing { has_nothing_due, place_due_baskets }
 import ./planning_spec { holds, holds_wanted_basket, leaves_alone, only_changes }
 import ./rivals { Rival }
 import ./selection { first_useful_basket, is_selection, kept_selection }

@@ -4,7 +4,8 @@ part proofs/worth
 
 import ./cards { Fruit, OrderCard }
 import ./game { Game, Order, Seat, hand_size }
-import ./planning { Move, best_plan, fruit_in_store, has_nothing_due, plan_waits, sure_steps_left }
+import ./placing { has_nothing_due }
+import ./planning { Move, best_plan, fruit_in_store, plan_waits, sure_steps_left }
 import ./planning_spec {
   added_by, could_take, filled_after, follows_plan, hand_of, held_fruit, held_fruit_at,
   is_useless_on_delivery, keeps_to_plan, kept_after, most_coins_from, on_sale, worth_on_delivery,

@@ -1,7 +1,8 @@
 import ./cards { Deal, deal }
 import ./fixtures { dodo, game_of, green_pair, ngowe, pass, ripe_dodo, soft_single, unwanted }
 import ./game { seats }
-import ./planning { place_due_baskets, plan_for_store }
+import ./placing { place_due_baskets }
+import ./planning { plan_for_store }
 
 // What seat 0's store can earn after this many passes, and then a sale to `buyer`.
 fn store_after_sale(take game: Game, passes: Size, buyer: Seat) -> Int? {
