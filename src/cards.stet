@@ -68,7 +68,7 @@ pub fn OrderCard.payment(self, filled: Int) -> Size {
 pub data Deal { lots: List<Lot>, orders: List<OrderCard> }
   where lots.size == lot_count and orders.size > 0
 
-// What a card pays, as README.md and NOTES.md give it.
+// What a card pays, as README.md gives it.
 spec fn has_listed_pay(card: OrderCard) -> Bool {
   (for_any, for_named) = match card.customer {
     :exporter => (8, 10)
