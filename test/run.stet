@@ -1,5 +1,5 @@
 // Types into the built program, PROGRAM, on a terminal of its own, and checks what it draws.
-// It plays one whole game. src/view.tests has the tests of each screen.
+// It plays one whole game. src/view_tests/ has the tests of each screen.
 import exec
 import net
 import settings
