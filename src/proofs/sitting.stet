@@ -28,7 +28,5 @@ pub fn taking_back_undoes_placing(sitting: Sitting, slot: Slot) -> Bool {
 
   prove tried.last_placed == sitting.selected and tried.can_take_back()
   tried.take_back()
-  prove tried.game.baskets == sitting.game.baskets
-  prove tried.game.orders == sitting.game.orders
   tried.game == sitting.game and tried.phase == sitting.phase and tried.selected == sitting.selected
 }
